@@ -7,7 +7,11 @@ pub data Hearing { title: Text, date: Date }
 pub type HearingId = Id<Hearing>
 
 // Why a change wasn't made.
-pub type Refusal = unknown_hearing | follows_itself | gap_not_kept(days_apart: Int, gap: Days)
+pub type Refusal =
+  | unknown_hearing
+  | follows_itself
+  | gap_not_kept(days_apart: Int, gap: Days)
+  | no_court_day(dependent: Hearing)
 
 Refusal is Shown {
   fn text(self) -> Text {
@@ -16,6 +20,7 @@ Refusal is Shown {
       :follows_itself => "a hearing can't follow itself"
       :gap_not_kept(days_apart, gap) =>
         "the gap in days has to be at least {gap}, and the listed dates make it {days_apart}"
+      :no_court_day(dependent) => "the calendar has no court day late enough for {dependent.title}"
     }
   }
 }
