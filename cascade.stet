@@ -1,44 +1,103 @@
 // Works out which hearings an adjournment pushes back, and how far. It changes nothing.
-import time { Date, days_between }
+part proofs/cascade
+
 import ./calendar { Calendar }
 import ./schedule { HearingId, Refusal, Schedule }
+
+import time { Date, days_between }
+
+// The clerk's decision to put off one hearing until `date`.
+pub data Adjournment {
+  schedule: read Schedule,
+  calendar: read Calendar,
+  hearing: HearingId,
+  date: Date,
+}
 
 // The hearings that move, each with its new date.
 pub type NewDates = Map<HearingId, Date>
 
 pub data Move { hearing: HearingId, old_date: Date, new_date: Date }
 
-// Puts `adjourned` on `date`, and each hearing whose gap that breaks on the first court day that
-// keeps all of its gaps.
-pub fn reflow(
-  schedule: Schedule,
-  calendar: Calendar,
-  adjourned: HearingId,
-  date: Date,
-) -> NewDates {
-  require schedule.hearings.has(adjourned)
-  proved require calendar.is_court_day(date)
-  proved require days_between(schedule.hearings.at(adjourned).date, date) > 0
+// `waiting` has the moves whose dependents haven't been looked at yet.
+type Cascade { new_dates: NewDates = Map(), waiting: Heap<Move> = Heap() }
 
-  var new_dates: NewDates = Map.of_pairs([(adjourned, date)]), waiting = Heap<Move>()
-  old_date = schedule.hearings.at(adjourned).date
-  waiting.push(Move { hearing: adjourned, old_date, new_date: date }, settles_first)
-  while waiting.pop(settles_first) is some(move) {
-    // Another predecessor has pushed it further since.
-    if new_dates.get(move.hearing) != move.new_date { continue }
+// Puts each hearing whose gap the adjournment breaks on the first court day that keeps its gaps.
+pub fn reflow(adjournment: Adjournment) -> NewDates {
+  proved require adjournment.can_move(adjournment.hearing, adjournment.date)
+  claim if succeeds { adjournment.allows(result) }
 
-    for dependent in schedule.gaps.rights_of(move.hearing) {
-      gap = schedule.gaps.at(move.hearing, dependent)
-      listed = schedule.hearings.at(dependent)
-      if days_between(move.new_date, new_dates.get(dependent) else listed.date) >= gap { continue }
+  // Any other answer moves the same hearings at least as far, and if this fails there is none.
+  claim every other: NewDates {
+    if adjournment.allows(other) { succeeds and is_no_later(result, other) }
+  }
 
-      new_date = calendar.first_court_day(move.new_date, gap) else fail Refusal.no_court_day(listed)
-      new_dates[dependent] = new_date
-      waiting.push(Move { hearing: dependent, old_date: listed.date, new_date }, settles_first)
+  var cascade = Cascade {}
+  cascade.postpone(adjournment.schedule, adjournment.hearing, adjournment.date)
+  while cascade.waiting.pop(settles_first) is some(move) {
+    invariant adjournment.forces(cascade.new_dates)
+    invariant every id: HearingId { cascade.is_in_hand(adjournment.schedule, id) }
+
+    // A move is out of date if another predecessor has pushed its hearing further since.
+    if cascade.new_dates.get(move.hearing) == move.new_date {
+      cascade.push_dependents(adjournment, move)
     }
   }
 
-  new_dates
+  cascade.new_dates
+}
+
+fn Cascade.push_dependents(edit self, adjournment: Adjournment, move: Move) {
+  proved require adjournment.forces(@new_dates) and @new_dates.get(move.hearing) == move.new_date
+  claim if succeeds { adjournment.forces(@new_dates) }
+  claim if fails {
+    every other: NewDates { not adjournment.allows(other) }
+  }
+
+  claim if succeeds {
+    are_gaps_kept(adjournment.schedule, @new_dates, move.hearing)
+  }
+
+  claim every id: HearingId {
+    if (old self).is_in_hand(adjournment.schedule, id) { @is_in_hand(adjournment.schedule, id) }
+  }
+
+  schedule = adjournment.schedule
+  dependents = schedule.gaps.rights_of(move.hearing)
+  for at, dependent in dependents {
+    invariant adjournment.forces(@new_dates) and @new_dates.get(move.hearing) == move.new_date
+    invariant every done in dependents[..at] {
+      is_gap_kept(schedule, @new_dates, move.hearing, done)
+    }
+
+    invariant every id: HearingId {
+      if (old self).is_in_hand(schedule, id) { @is_in_hand(schedule, id) }
+    }
+
+    gap = schedule.gaps.at(move.hearing, dependent)
+    listed = schedule.hearings.at(dependent)
+    if days_between(move.new_date, @new_dates.get(dependent) else listed.date) >= gap { continue }
+
+    proof dependent_must_wait(adjournment, @new_dates, move, dependent)
+    new_date = adjournment.calendar.first_court_day(move.new_date, gap)
+      else fail Refusal.no_court_day(listed)
+    spec before = @new_dates
+    @postpone(schedule, dependent, new_date)
+    proof push_is_forced(adjournment, before, @new_dates, move, dependent, new_date)
+  }
+}
+
+fn Cascade.postpone(edit self, schedule: Schedule, hearing: HearingId, new_date: Date) {
+  proved require schedule.hearings.has(hearing)
+  proved require days_between(date_of(schedule, @new_dates, hearing), new_date) > 0
+  claim is_updated(old @new_dates, @new_dates, hearing, new_date)
+  claim every id: HearingId {
+    if id == hearing or (old self).is_in_hand(schedule, id) { @is_in_hand(schedule, id) }
+  }
+
+  @new_dates[hearing] = new_date
+  old_date = schedule.hearings.at(hearing).date
+  @waiting.push(Move { hearing, old_date, new_date }, settles_first)
 }
 
 // Any order gives the same dates, but this one follows each link just once. The old dates keep
@@ -46,4 +105,49 @@ pub fn reflow(
 // the same new date, so among those, the one that has been pushed furthest is final.
 fn settles_first(a: Move, b: Move) -> Bool {
   if a.old_date == b.old_date { a.new_date > b.new_date } else { a.old_date < b.old_date }
+}
+
+// The adjourned hearing is on the clerk's date, every move is to a later court day, and every gap
+// is kept.
+pub spec fn Adjournment.allows(self, new_dates: NewDates) -> Bool {
+  new_dates.get(@hearing) == @date
+    and (every id: HearingId {
+      if new_dates.get(id) is some(date) { @can_move(id, date) }
+    })
+    and every id: HearingId { are_gaps_kept(@schedule, new_dates, id) }
+}
+
+pub spec fn Adjournment.can_move(self, id: HearingId, date: Date) -> Bool {
+  @schedule.hearings.has(id)
+    and days_between(@schedule.hearings.at(id).date, date) > 0
+    and @calendar.is_court_day(date)
+}
+
+pub spec fn are_gaps_kept(schedule: Schedule, new_dates: NewDates, predecessor: HearingId) -> Bool {
+  every dependent: HearingId { is_gap_kept(schedule, new_dates, predecessor, dependent) }
+}
+
+spec fn is_gap_kept(
+  schedule: Schedule,
+  new_dates: NewDates,
+  predecessor: HearingId,
+  dependent: HearingId,
+) -> Bool {
+  gap = schedule.gaps.get(predecessor, dependent) else return true
+  days_between(date_of(schedule, new_dates, predecessor), date_of(schedule, new_dates, dependent))
+    >= gap
+}
+
+spec fn date_of(schedule: Schedule, new_dates: NewDates, id: HearingId) -> Date {
+  require schedule.hearings.has(id)
+
+  new_dates.get(id) else schedule.hearings.at(id).date
+}
+
+pub spec fn is_no_later(new_dates: NewDates, other: NewDates) -> Bool {
+  every id: HearingId {
+    if new_dates.get(id) is some(date) {
+      other.get(id) is some(other_date) and days_between(date, other_date) >= 0
+    }
+  }
 }

@@ -1,0 +1,99 @@
+// Why the cascade keeps every gap, and moves nothing further than it has to.
+part of cascade
+
+// Either this hearing's dependents follow it by their gaps, or they're still to be looked at.
+spec fn Cascade.is_in_hand(self, schedule: Schedule, id: HearingId) -> Bool {
+  are_gaps_kept(schedule, @new_dates, id)
+    or any move in @waiting.items() { move.hearing == id and @new_dates.get(id) == move.new_date }
+}
+
+// Every answer has to move these hearings at least this far.
+spec fn Adjournment.forces(self, new_dates: NewDates) -> Bool {
+  opaque
+
+  new_dates.get(@hearing) == @date
+    and (every id: HearingId {
+      if new_dates.get(id) is some(date) { @can_move(id, date) and @is_downstream(id, date) }
+    })
+    and every other: NewDates {
+      if @allows(other) { is_no_later(new_dates, other) }
+    }
+}
+
+// No hearing before the adjourned one moves, and one that shared its day can only go with it. So
+// nothing pushes the adjourned hearing past the clerk's date.
+spec fn Adjournment.is_downstream(self, id: HearingId, new_date: Date) -> Bool {
+  adjourned = @schedule.hearings.get(@hearing) else return false
+  listed = @schedule.hearings.get(id) else return false
+  days_after = days_between(adjourned.date, listed.date)
+  days_after > 0 or (days_after == 0 and days_between(@date, new_date) == 0)
+}
+
+spec fn is_updated(before: NewDates, after: NewDates, hearing: HearingId, date: Date) -> Bool {
+  every id: HearingId {
+    if id == hearing { after.get(id) == date } else { after.get(id) == before.get(id) }
+  }
+}
+
+// The move is one that's forced, and it leaves `dependent` too little time.
+spec fn Adjournment.breaks_gap(
+  self,
+  new_dates: NewDates,
+  move: Move,
+  dependent: HearingId,
+) -> Bool {
+  @forces(new_dates)
+    and new_dates.get(move.hearing) == move.new_date
+    and not is_gap_kept(@schedule, new_dates, move.hearing, dependent)
+}
+
+// Every answer puts the dependent on a court day that's a full gap after the move.
+proof fn dependent_must_wait(
+  adjournment: Adjournment,
+  new_dates: NewDates,
+  move: Move,
+  dependent: HearingId,
+) {
+  require adjournment.breaks_gap(new_dates, move, dependent)
+  claim dependent != move.hearing and dependent != adjournment.hearing
+  claim every other: NewDates {
+    if adjournment.allows(other) {
+      other.get(dependent) is some(date)
+        and adjournment.calendar.is_court_day(date)
+        and days_between(move.new_date, date)
+          >= adjournment.schedule.gaps.at(move.hearing, dependent)
+    }
+  }
+}
+
+proof fn push_is_forced(
+  adjournment: Adjournment,
+  before: NewDates,
+  after: NewDates,
+  move: Move,
+  dependent: HearingId,
+  new_date: Date,
+) {
+  require adjournment.breaks_gap(before, move, dependent)
+  require adjournment.calendar.first_court_day(
+    move.new_date,
+    adjournment.schedule.gaps.at(move.hearing, dependent),
+  ) == new_date
+  require is_updated(before, after, dependent, new_date)
+  claim adjournment.forces(after)
+
+  dependent_must_wait(adjournment, before, move, dependent)
+  prove adjournment.calendar.is_court_day(adjournment.date)
+  prove adjournment.can_move(dependent, new_date)
+  prove adjournment.is_downstream(dependent, new_date) by {
+    spec gap = adjournment.schedule.gaps.at(move.hearing, dependent)
+    prove adjournment.is_downstream(move.hearing, move.new_date)
+    prove adjournment.calendar.is_court_day(move.new_date)
+    prove if gap == 0 { days_between(move.new_date, new_date) == 0 }
+    cases gap == 0
+  }
+
+  prove every other: NewDates {
+    if adjournment.allows(other) { is_no_later(after, other) }
+  }
+}
