@@ -1,8 +1,8 @@
 // Works out which hearings an adjournment pushes back, and how far. It changes nothing.
 part proofs/cascade
 
-import ./calendar { Calendar }
-import ./schedule { HearingId, Refusal, Schedule }
+import ./calendar { Calendar, Days }
+import ./schedule { HearingId, NewDates, Refusal, Schedule, are_gaps_kept, date_of, is_gap_kept }
 
 import time { Date, days_between }
 
@@ -14,18 +14,42 @@ pub data Adjournment {
   date: Date,
 }
 
-// The hearings that move, each with its new date.
-pub type NewDates = Map<HearingId, Date>
-
 pub data Move { hearing: HearingId, old_date: Date, new_date: Date }
 
 // `waiting` has the moves whose dependents haven't been looked at yet.
 type Cascade { new_dates: NewDates = Map(), waiting: Heap<Move> = Heap() }
 
+// Checks the clerk's date, and returns the new dates that follow from it.
+pub fn Adjournment.plan(self, today: Date, notice_days: Days) -> NewDates {
+  claim if succeeds { @allows(result) }
+
+  // Only the clerk's date is tested for notice, since no dependent comes before it.
+  claim if succeeds {
+    every _, date in result { days_between(today, date) >= notice_days }
+  }
+
+  claim every other: NewDates {
+    if @allows(other) and days_between(today, @date) >= notice_days {
+      succeeds and is_no_later(result, other)
+    }
+  }
+
+  listed = @schedule.hearings.get(@hearing) else fail Refusal.unknown_hearing
+  if @date <= listed.date { fail Refusal.not_later(listed.date) }
+  if not @calendar.is_court_day(@date) { fail Refusal.not_a_court_day }
+  if days_between(today, @date) < notice_days { fail Refusal.too_little_notice(notice_days) }
+
+  proof time.epoch_day_is_monotonic(listed.date, @date)
+  reflow(self)
+}
+
 // Puts each hearing whose gap the adjournment breaks on the first court day that keeps its gaps.
-pub fn reflow(adjournment: Adjournment) -> NewDates {
+fn reflow(adjournment: Adjournment) -> NewDates {
   proved require adjournment.can_move(adjournment.hearing, adjournment.date)
   claim if succeeds { adjournment.allows(result) }
+  claim if succeeds {
+    every _, date in result { days_between(adjournment.date, date) >= 0 }
+  }
 
   // Any other answer moves the same hearings at least as far, and if this fails there is none.
   claim every other: NewDates {
@@ -121,27 +145,6 @@ pub spec fn Adjournment.can_move(self, id: HearingId, date: Date) -> Bool {
   @schedule.hearings.has(id)
     and days_between(@schedule.hearings.at(id).date, date) > 0
     and @calendar.is_court_day(date)
-}
-
-pub spec fn are_gaps_kept(schedule: Schedule, new_dates: NewDates, predecessor: HearingId) -> Bool {
-  every dependent: HearingId { is_gap_kept(schedule, new_dates, predecessor, dependent) }
-}
-
-spec fn is_gap_kept(
-  schedule: Schedule,
-  new_dates: NewDates,
-  predecessor: HearingId,
-  dependent: HearingId,
-) -> Bool {
-  gap = schedule.gaps.get(predecessor, dependent) else return true
-  days_between(date_of(schedule, new_dates, predecessor), date_of(schedule, new_dates, dependent))
-    >= gap
-}
-
-spec fn date_of(schedule: Schedule, new_dates: NewDates, id: HearingId) -> Date {
-  require schedule.hearings.has(id)
-
-  new_dates.get(id) else schedule.hearings.at(id).date
 }
 
 pub spec fn is_no_later(new_dates: NewDates, other: NewDates) -> Bool {

@@ -6,11 +6,17 @@ import ./calendar { Days }
 pub data Hearing { title: Text, date: Date }
 pub type HearingId = Id<Hearing>
 
+// The hearings that move, each with its new date.
+pub type NewDates = Map<HearingId, Date>
+
 // Why a change wasn't made.
 pub type Refusal =
   | unknown_hearing
   | follows_itself
   | gap_not_kept(days_apart: Int, gap: Days)
+  | not_later(listed: Date)
+  | not_a_court_day
+  | too_little_notice(notice_days: Days)
   | no_court_day(dependent: Hearing)
 
 Refusal is Shown {
@@ -20,6 +26,10 @@ Refusal is Shown {
       :follows_itself => "a hearing can't follow itself"
       :gap_not_kept(days_apart, gap) =>
         "the gap in days has to be at least {gap}, and the listed dates make it {days_apart}"
+      :not_later(listed) => "the new date has to be after {listed}, when the hearing is listed now"
+      :not_a_court_day => "the court doesn't sit on that day"
+      :too_little_notice(notice_days) =>
+        "the parties need {notice_days.with_noun("day", "days")} of notice"
       :no_court_day(dependent) => "the calendar has no court day late enough for {dependent.title}"
     }
   }
@@ -76,4 +86,52 @@ pub fn Schedule.link(edit self, predecessor: HearingId, dependent: HearingId, ga
     edit kept = @gaps.at(predecessor, dependent)
     kept = max(kept, gap)
   }
+}
+
+// Moves the hearings all at once, since a gap may not hold until they have all moved.
+pub fn Schedule.move_all(edit self, new_dates: NewDates) {
+  proved require every id, _ in new_dates { @hearings.has(id) }
+  proved require every id: HearingId { are_gaps_kept(self, new_dates, id) }
+  claim identical(@gaps, old @gaps)
+  claim every id: HearingId { @hearings.has(id) == (old @hearings).has(id) }
+  claim every id: HearingId {
+    if @hearings.has(id) { @hearings.at(id).date == date_of(old self, new_dates, id) }
+  }
+
+  for moved, date in new_dates {
+    invariant every id: HearingId { @hearings.has(id) == (old @hearings).has(id) }
+    invariant every id: HearingId {
+      if @hearings.has(id) {
+        @hearings.at(id).date
+          == if _rest.has(id) {
+            (old @hearings).at(id).date
+          } else {
+            date_of(old self, new_dates, id)
+          }
+      }
+    }
+
+    @hearings.at(moved).date = date
+  }
+}
+
+pub spec fn are_gaps_kept(schedule: Schedule, new_dates: NewDates, predecessor: HearingId) -> Bool {
+  every dependent: HearingId { is_gap_kept(schedule, new_dates, predecessor, dependent) }
+}
+
+pub spec fn is_gap_kept(
+  schedule: Schedule,
+  new_dates: NewDates,
+  predecessor: HearingId,
+  dependent: HearingId,
+) -> Bool {
+  gap = schedule.gaps.get(predecessor, dependent) else return true
+  days_between(date_of(schedule, new_dates, predecessor), date_of(schedule, new_dates, dependent))
+    >= gap
+}
+
+pub spec fn date_of(schedule: Schedule, new_dates: NewDates, id: HearingId) -> Date {
+  require schedule.hearings.has(id)
+
+  new_dates.get(id) else schedule.hearings.at(id).date
 }

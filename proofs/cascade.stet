@@ -26,7 +26,8 @@ spec fn Adjournment.is_downstream(self, id: HearingId, new_date: Date) -> Bool {
   adjourned = @schedule.hearings.get(@hearing) else return false
   listed = @schedule.hearings.get(id) else return false
   days_after = days_between(adjourned.date, listed.date)
-  days_after > 0 or (days_after == 0 and days_between(@date, new_date) == 0)
+  delay = days_between(@date, new_date)
+  (days_after > 0 and delay >= 0) or (days_after == 0 and delay == 0)
 }
 
 spec fn is_updated(before: NewDates, after: NewDates, hearing: HearingId, date: Date) -> Bool {
