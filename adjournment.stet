@@ -4,8 +4,10 @@ pub module
 
 import ./calendar
 import ./cascade { Adjournment }
+import ./notices { Parties }
 import ./schedule { NewDates, Schedule, date_of }
 
+import runs
 import time { Date, days_between }
 
 pub type Calendar = calendar.Calendar
@@ -15,12 +17,30 @@ pub type Hearing = schedule.Hearing
 pub type HearingId = schedule.HearingId
 pub type Move = cascade.Move
 pub type Refusal = schedule.Refusal
+pub type Party = notices.Party
+pub type PartyId = notices.PartyId
+pub type Notifier = notices.Notifier
+pub type Notice = notices.Notice
+pub type Undelivered = notices.Undelivered
+pub type Unsent = notices.Unsent
+pub type Obstacle = notices.Obstacle
 
-pub type Court {
+// The hearings have moved in both cases.
+pub type Outcome =
+  | all_sent(moves: List<Move>)
+  | some_unsent(moves: List<Move>, unsent: List<Unsent>)
+
+// It's unique because a copy would send the same notices again.
+pub unique type Court {
   pub readonly calendar: Calendar,
   pub readonly notice_days: Days,
   schedule: Schedule = Schedule.new(),
+  parties: Parties = Parties.new(),
 }
+  claim @parties.known_dates.joins(@schedule.hearings, @parties.by_id)
+
+// Runs `work`, inside which a Court can keep and call notifiers. The Court can't outlast it.
+pub fn session<R: Owned, E>(work: scope fn() -> R fails E) -> R fails E { runs.keeping(work) }
 
 // `notice_days` is the statutory minimum from the day that a notice is sent to its hearing.
 pub fn Court.new(take calendar: Calendar, notice_days: Days) -> Court {
@@ -40,15 +60,29 @@ pub fn Court.link(edit self, predecessor: HearingId, dependent: HearingId, gap: 
   @schedule.link(predecessor, dependent, gap)
 }
 
+pub fn Court.add_party(edit self, take name: Text, take notifier: Notifier) -> PartyId {
+  @parties.add(name, notifier)
+}
+
+// Makes `party` a party to `hearing`. They're taken to know its present date.
+pub fn Court.join(edit self, party: PartyId, hearing: HearingId) fails Refusal {
+  claim if succeeds { @parties.known_dates.has(hearing, party) }
+
+  if not @parties.by_id.has(party) { fail :unknown_party }
+  listed = @schedule.hearings.get(hearing) else fail :unknown_hearing
+  @parties.join(party, hearing, listed.date)
+}
+
 // Returns the moves that `adjourn` would make, in order of their new dates, and changes nothing.
 pub fn Court.preview(self, hearing: HearingId, new_date: Date, today: Date) -> List<Move>
     fails Refusal {
   list_moves(@schedule, @adjournment(hearing, new_date).plan(today, @notice_days))
 }
 
-// Moves `hearing` to `new_date`, and the hearings that depend on it as far as they have to go.
-pub fn Court.adjourn(edit self, hearing: HearingId, new_date: Date, today: Date) -> List<Move>
-    fails Refusal {
+// Moves `hearing` to `new_date`, and the hearings that depend on it as far as they have to go. Then
+// it sends their parties notice. `today` is the day on which the notifiers will send them.
+pub fn Court.adjourn(edit self, hearing: HearingId, new_date: Date, today: Date) -> Outcome
+    fails Refusal uses tasks {
   claim if fails { identical(@schedule, old @schedule) }
   claim if succeeds {
     @hearing(hearing) is some(adjourned) and adjourned.date == new_date
@@ -82,7 +116,8 @@ pub fn Court.adjourn(edit self, hearing: HearingId, new_date: Date, today: Date)
   new_dates = @adjournment(hearing, new_date).plan(today, @notice_days)
   moves = list_moves(@schedule, new_dates)
   @schedule.move_all(new_dates)
-  moves
+  unsent = @parties.notify(@schedule.hearings, moves.map(move => move.hearing), today, @notice_days)
+  if unsent.is_empty() { :all_sent(moves) } else { :some_unsent(moves, unsent) }
 }
 
 fn Court.adjournment(self, hearing: HearingId, date: Date) -> Adjournment {

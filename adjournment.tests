@@ -1,36 +1,56 @@
-import idmap { Id }
 import ./dates { last_date, march }
+import ./post { FakePost, Post, post_to }
 
-// A verdict on Monday the 8th, and sentencing a week later. The 29th is a holiday.
-type Trial { court: Court, verdict: HearingId, sentencing: HearingId }
+import idmap { Id }
+
+with Post = FakePost {}
+
+// A verdict on Monday the 8th, and sentencing a week later. The 29th is a holiday. The defence is a
+// party to both hearings, and probation only to sentencing.
+type Trial { court: Court, verdict: HearingId, sentencing: HearingId, defence: PartyId }
 
 fn Trial.new() -> Trial {
-  calendar =
-    Calendar.new([:monday, :tuesday, :wednesday, :thursday, :friday], holidays: [march(29)])
-  var court = Court.new(calendar, notice_days: 14)
+  weekdays: List<Weekday> = [:monday, :tuesday, :wednesday, :thursday, :friday]
+  var court = Court.new(Calendar.new(weekdays, holidays: [march(29)]), notice_days: 14)
   verdict = court.add_hearing("Verdict", march(8))
   sentencing = court.add_hearing("Sentencing", march(15))
   court.link(verdict, sentencing, gap: 7)
-  Trial { court, verdict, sentencing }
+
+  defence = court.add_party("Defence", notice => post_to("chambers", notice))
+  probation = court.add_party("Probation", notice => post_to("office", notice))
+  court.join(defence, verdict)
+  court.join(defence, sentencing)
+  court.join(probation, sentencing)
+  Trial { court, verdict, sentencing, defence }
 }
 
 fn Trial.has_dates(self, verdict: Date, sentencing: Date) -> Bool {
   @court.hearing(@verdict)?.date == verdict and @court.hearing(@sentencing)?.date == sentencing
 }
 
-test "an adjournment makes the moves that its preview showed" {
-  var trial = Trial.new()
-  moves = trial.court.preview(trial.verdict, march(22), today: march(8))
-  expect moves == [
-    Move { hearing: trial.verdict, old_date: march(8), new_date: march(22) },
-    Move { hearing: trial.sentencing, old_date: march(15), new_date: march(30) },
-  ]
-  expect trial.has_dates(march(8), march(15))
-  expect trial.court.adjourn(trial.verdict, march(22), today: march(8)) == moves
-  expect trial.has_dates(march(22), march(30))
+fn letters() -> List<Text> { Post.sent.map(((address, notice)) => "{address}: {notice}") }
+
+fn unsent_in(outcome: Outcome) -> List<Unsent> {
+  :some_unsent(_, unsent) = outcome else panic("every notice was sent")
+  unsent
 }
 
-test "a date that breaks a rule is refused, and nothing moves" {
+test "an adjournment makes the moves that its preview showed" {
+  session(() => {
+    var trial = Trial.new()
+    moves = trial.court.preview(trial.verdict, march(22), today: march(8))
+    expect moves == [
+      Move { hearing: trial.verdict, old_date: march(8), new_date: march(22) },
+      Move { hearing: trial.sentencing, old_date: march(15), new_date: march(30) },
+    ]
+
+    expect trial.has_dates(march(8), march(15)) and letters().is_empty()
+    expect trial.court.adjourn(trial.verdict, march(22), today: march(8)) == :all_sent(moves)
+    expect trial.has_dates(march(22), march(30))
+  })
+}
+
+test "a date that breaks a rule is refused, and nothing moves or is sent" {
   (day, today, refusal) = each(
     (5, -20, Refusal.not_later(march(8))),
     (8, -20, Refusal.not_later(march(8))),
@@ -39,24 +59,60 @@ test "a date that breaks a rule is refused, and nothing moves" {
     (22, 9, Refusal.too_little_notice(14)),
     (22, 50, Refusal.too_little_notice(14)),
   )
-  var trial = Trial.new()
-  _ = trial.court.adjourn(trial.verdict, march(day), today: march(today)) catch e {
-    expect e == refusal and trial.has_dates(march(8), march(15))
-    return
-  }
 
-  expect false
+  session(() => {
+    var trial = Trial.new()
+    _ = trial.court.adjourn(trial.verdict, march(day), today: march(today)) catch e {
+      expect e == refusal and trial.has_dates(march(8), march(15)) and letters().is_empty()
+      return
+    }
+
+    expect false
+  })
 }
 
-test "nothing moves if a dependent hearing has nowhere to go" {
-  var trial = Trial.new()
-  expect trial.court.adjourn(trial.verdict, last_date, today: march(8)) fails :no_court_day(_)
-  expect trial.has_dates(march(8), march(15))
+test "nothing moves or is sent if a dependent hearing has nowhere to go" {
+  session(() => {
+    var trial = Trial.new()
+    expect trial.court.adjourn(trial.verdict, last_date, today: march(8)) fails :no_court_day(_)
+    expect trial.has_dates(march(8), march(15)) and letters().is_empty()
+  })
 }
 
-test "an unknown hearing can't be adjourned" {
-  var trial = Trial.new()
-  unknown = Id.from_number<Hearing>(99)
-  expect trial.court.hearing(unknown) is none
-  expect trial.court.adjourn(unknown, march(22), today: march(8)) fails :unknown_hearing
+test "unknown ids are refused" {
+  session(() => {
+    var trial = Trial.new()
+    unknown = Id.from_number<Hearing>(99)
+    expect trial.court.hearing(unknown) is none
+    expect trial.court.adjourn(unknown, march(22), today: march(8)) fails :unknown_hearing
+    expect trial.court.join(trial.defence, unknown) fails :unknown_hearing
+    expect trial.court.join(Id.from_number<Party>(99), trial.verdict) fails :unknown_party
+  })
+}
+
+test "each party gets one notice for each of their hearings that moved" {
+  session(() => {
+    var trial = Trial.new()
+    trial.court.join(trial.defence, trial.verdict)
+    _ = trial.court.adjourn(trial.verdict, march(22), today: march(8))
+  })
+
+  expect letters() == [
+    "chambers: Verdict has moved from 2027-03-08 to 2027-03-22",
+    "chambers: Sentencing has moved from 2027-03-15 to 2027-03-30",
+    "office: Sentencing has moved from 2027-03-15 to 2027-03-30",
+  ]
+}
+
+test "a notifier that fails is reported, and doesn't stop the others" {
+  Post.down.add("chambers")
+  session(() => {
+    var trial = Trial.new()
+    unsent = unsent_in(trial.court.adjourn(trial.verdict, march(22), today: march(8)))
+    expect unsent.map(it => it.notice.title) == ["Verdict", "Sentencing"]
+    expect unsent.all(it => it.obstacle == :undelivered("chambers is down"))
+    expect trial.has_dates(march(22), march(30))
+  })
+
+  expect letters() == ["office: Sentencing has moved from 2027-03-15 to 2027-03-30"]
 }

@@ -12,6 +12,7 @@ pub type NewDates = Map<HearingId, Date>
 // Why a change wasn't made.
 pub type Refusal =
   | unknown_hearing
+  | unknown_party
   | follows_itself
   | gap_not_kept(days_apart: Int, gap: Days)
   | not_later(listed: Date)
@@ -23,6 +24,7 @@ Refusal is Shown {
   fn text(self) -> Text {
     match self {
       :unknown_hearing => "the court has no such hearing"
+      :unknown_party => "the court has no such party"
       :follows_itself => "a hearing can't follow itself"
       :gap_not_kept(days_apart, gap) =>
         "the gap in days has to be at least {gap}, and the listed dates make it {days_apart}"
