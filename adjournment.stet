@@ -64,6 +64,12 @@ pub fn Court.add_party(edit self, take name: Text, take notifier: Notifier) -> P
   @parties.add(name, notifier)
 }
 
+// Notices that are already owed go through the new notifier too, at the next `resend`.
+pub fn Court.set_notifier(edit self, party: PartyId, take notifier: Notifier) fails Refusal {
+  if not @parties.by_id.has(party) { fail :unknown_party }
+  @parties.set_notifier(party, notifier)
+}
+
 // Makes `party` a party to `hearing`. They're taken to know its present date.
 pub fn Court.join(edit self, party: PartyId, hearing: HearingId) fails Refusal {
   claim if succeeds { @parties.known_dates.has(hearing, party) }
@@ -118,6 +124,14 @@ pub fn Court.adjourn(edit self, hearing: HearingId, new_date: Date, today: Date)
   @schedule.move_all(new_dates)
   unsent = @parties.notify(@schedule.hearings, moves.map(move => move.hearing), today, @notice_days)
   if unsent.is_empty() { :all_sent(moves) } else { :some_unsent(moves, unsent) }
+}
+
+// Sends each notice that's still owed, if there's time, and returns those that remain. A notice
+// that's too late remains until its hearing is adjourned again.
+pub fn Court.resend(edit self, today: Date) -> List<Unsent> uses tasks {
+  claim identical(@schedule, old @schedule)
+
+  @parties.notify(@schedule.hearings, @schedule.hearings.ids(), today, @notice_days)
 }
 
 fn Court.adjournment(self, hearing: HearingId, date: Date) -> Adjournment {

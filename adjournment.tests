@@ -87,6 +87,7 @@ test "unknown ids are refused" {
     expect trial.court.adjourn(unknown, march(22), today: march(8)) fails :unknown_hearing
     expect trial.court.join(trial.defence, unknown) fails :unknown_hearing
     expect trial.court.join(Id.from_number<Party>(99), trial.verdict) fails :unknown_party
+    expect trial.court.set_notifier(Id.from_number<Party>(99), _ => {}) fails :unknown_party
   })
 }
 
@@ -115,4 +116,53 @@ test "a notifier that fails is reported, and doesn't stop the others" {
   })
 
   expect letters() == ["office: Sentencing has moved from 2027-03-15 to 2027-03-30"]
+}
+
+// Adjourns the verdict to the 22nd while the defence can't be reached, and then mends the post.
+fn Trial.with_defence_untold() -> Trial {
+  var trial = Trial.new()
+  Post.down.add("chambers")
+  _ = trial.court.adjourn(trial.verdict, march(22), today: march(8))
+  Post.down.clear()
+  Post.sent.clear()
+  trial
+}
+
+test "a resend reaches only those who weren't told, and only once" {
+  session(() => {
+    var trial = Trial.with_defence_untold()
+    trial.court.join(trial.defence, trial.verdict)
+    for _ in 0..2 { expect trial.court.resend(today: march(8)).is_empty() }
+  })
+
+  expect letters() == [
+    "chambers: Verdict has moved from 2027-03-08 to 2027-03-22",
+    "chambers: Sentencing has moved from 2027-03-15 to 2027-03-30",
+  ]
+}
+
+test "a notice that's too late is held back until the hearing is adjourned again" {
+  session(() => {
+    var trial = Trial.with_defence_untold()
+    unsent = trial.court.resend(today: march(9))
+    expect unsent.map(it => (it.notice.hearing, it.obstacle)) == [(trial.verdict, :too_late)]
+    expect trial.court.adjourn(trial.verdict, march(23), today: march(9)) is :all_sent(_)
+    expect trial.court.resend(today: march(9)).is_empty()
+  })
+
+  // The defence never heard of the 22nd, so its notice doesn't mention that date.
+  expect letters() == [
+    "chambers: Sentencing has moved from 2027-03-15 to 2027-03-30",
+    "chambers: Verdict has moved from 2027-03-08 to 2027-03-23",
+  ]
+}
+
+test "owed notices go through a new notifier" {
+  session(() => {
+    var trial = Trial.with_defence_untold()
+    trial.court.set_notifier(trial.defence, notice => post_to("by hand", notice))
+    expect trial.court.resend(today: march(8)).is_empty()
+  })
+
+  expect Post.sent.map(((address, _)) => address) == ["by hand", "by hand"]
 }

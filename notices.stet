@@ -50,6 +50,12 @@ pub fn Parties.add(edit self, take name: Text, take notifier: Notifier) -> Party
   @by_id.add(Party { name, notifier })
 }
 
+pub fn Parties.set_notifier(edit self, party: PartyId, take notifier: Notifier) {
+  require @by_id.has(party)
+
+  @by_id.at(party).notifier = notifier
+}
+
 // Joining a hearing again changes nothing, so it can't cancel a notice that's owed.
 pub fn Parties.join(edit self, party: PartyId, hearing: HearingId, known_date: Date) {
   _ = @known_dates.add(hearing, party, known_date)
