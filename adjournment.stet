@@ -4,7 +4,7 @@ pub module
 
 import ./calendar
 import ./cascade { Adjournment }
-import ./notices { Parties }
+import ./notices { Parties, deliver, is_excused, is_never_ahead, is_owed, is_told_or_reported }
 import ./schedule { NewDates, Schedule, date_of }
 
 import runs
@@ -39,6 +39,9 @@ pub unique type Court {
 }
   claim @parties.known_dates.joins(@schedule.hearings, @parties.by_id)
 
+  // This is why every move leaves its parties owed a notice.
+  claim is_never_ahead(@parties.known_dates, @schedule.hearings)
+
 // Runs `work`, inside which a Court can keep and call notifiers. The Court can't outlast it.
 pub fn session<R: Owned, E>(work: scope fn() -> R fails E) -> R fails E { runs.keeping(work) }
 
@@ -57,6 +60,10 @@ pub fn Court.hearing(self, id: HearingId) -> read Hearing? { try @schedule.heari
 // Keeps `dependent` at least `gap` days after `predecessor`, which it has to be already.
 pub fn Court.link(edit self, predecessor: HearingId, dependent: HearingId, gap: Days)
     fails Refusal {
+  claim if succeeds {
+    @schedule.gaps.get(predecessor, dependent) is some(kept) and kept >= gap
+  }
+
   @schedule.link(predecessor, dependent, gap)
 }
 
@@ -89,7 +96,7 @@ pub fn Court.preview(self, hearing: HearingId, new_date: Date, today: Date) -> L
 // it sends their parties notice. `today` is the day on which the notifiers will send them.
 pub fn Court.adjourn(edit self, hearing: HearingId, new_date: Date, today: Date) -> Outcome
     fails Refusal uses tasks {
-  claim if fails { identical(@schedule, old @schedule) }
+  claim if fails { identical(self, old self) and deliver never called }
   claim if succeeds {
     @hearing(hearing) is some(adjourned) and adjourned.date == new_date
   }
@@ -119,10 +126,53 @@ pub fn Court.adjourn(edit self, hearing: HearingId, new_date: Date, today: Date)
     }
   }
 
+  // A notice leaves the statutory days, and none is delivered twice.
+  claim before deliver(_, notice) { days_between(today, notice.new_date) >= old @notice_days }
+  claim before deliver(_, notice) {
+    every deliver(_, earlier) returned _ { not earlier.is_for(notice.hearing, notice.party) }
+  }
+
+  // A notice goes to a party of a hearing that moved, and gives its new date.
+  claim every deliver(_, notice) returned _ {
+    is_owed(old @parties.known_dates, @schedule.hearings, notice)
+      and @hearing(notice.hearing)?.date != (old self).hearing(notice.hearing)?.date
+  }
+
+  // Each party of each hearing that moved gets a notice, or else it's reported as undelivered.
+  claim if succeeds {
+    every id: HearingId {
+      every party: PartyId {
+        if (old @parties.known_dates).has(id, party)
+            and @hearing(id)?.date != (old self).hearing(id)?.date {
+          (any deliver(_, notice) returned _ { notice.is_for(id, party) })
+            or (result is :some_unsent(_, unsent)
+              and any entry in unsent { entry.notice.is_for(id, party) })
+        }
+      }
+    }
+  }
+
+  claim if succeeds and result is :some_unsent(_, unsent) {
+    every entry in unsent { is_excused(entry.notice, today, @notice_days) }
+  }
+
   new_dates = @adjournment(hearing, new_date).plan(today, @notice_days)
   moves = list_moves(@schedule, new_dates)
   @schedule.move_all(new_dates)
-  unsent = @parties.notify(@schedule.hearings, moves.map(move => move.hearing), today, @notice_days)
+  prove is_never_ahead(@parties.known_dates, @schedule.hearings)
+  moved = moves.map(move => move.hearing)
+  prove every id: HearingId { moved.has(id) == new_dates.has(id) }
+  prove every id: HearingId {
+    moved.has(id) == (@schedule.hearings.get(id)?.date != (old @schedule).hearings.get(id)?.date)
+  }
+
+  prove every id in moved {
+    every party: PartyId {
+      @parties.known_dates.get(id, party) != @schedule.hearings.at(id).date
+    }
+  }
+
+  unsent = @parties.notify(@schedule.hearings, moved, today, @notice_days)
   if unsent.is_empty() { :all_sent(moves) } else { :some_unsent(moves, unsent) }
 }
 
@@ -130,6 +180,16 @@ pub fn Court.adjourn(edit self, hearing: HearingId, new_date: Date, today: Date)
 // that's too late remains until its hearing is adjourned again.
 pub fn Court.resend(edit self, today: Date) -> List<Unsent> uses tasks {
   claim identical(@schedule, old @schedule)
+  claim before deliver(_, notice) {
+    is_owed(old @parties.known_dates, old @schedule.hearings, notice)
+      and days_between(today, notice.new_date) >= old @notice_days
+  }
+
+  claim every id: HearingId {
+    every party: PartyId {
+      is_told_or_reported(@parties.known_dates, @schedule.hearings, result, id, party)
+    }
+  }
 
   @parties.notify(@schedule.hearings, @schedule.hearings.ids(), today, @notice_days)
 }
@@ -139,6 +199,11 @@ fn Court.adjournment(self, hearing: HearingId, date: Date) -> Adjournment {
 }
 
 fn list_moves(schedule: Schedule, new_dates: NewDates) -> List<Move> {
+  claim every move in result { new_dates.get(move.hearing) == move.new_date }
+  claim every id, _ in new_dates {
+    any move in result { move.hearing == id }
+  }
+
   var moves = new_dates.map((hearing, new_date) => Move {
     hearing,
     old_date: schedule.hearings.at(hearing).date,

@@ -37,11 +37,12 @@ pub data Unsent { notice: Notice, obstacle: Obstacle }
 // A notice that's too late would leave less than the statutory days, so it isn't sent.
 pub type Obstacle = undelivered(reason: Text) | too_late
 
+// Links each hearing to its parties, with the date that each was last given.
+pub type KnownDates = ManyToMany<Hearing, Party, Date>
+
 pub type Parties {
   pub readonly by_id: IdMap<Party> = IdMap.new(),
-
-  // Links each hearing to its parties, with the date that each was last given.
-  pub readonly known_dates: ManyToMany<Hearing, Party, Date> = ManyToMany.new(),
+  pub readonly known_dates: KnownDates = ManyToMany.new(),
 }
 
 pub fn Parties.new() -> Parties { Parties {} }
@@ -69,10 +70,42 @@ pub fn Parties.notify(
   today: Date,
   notice_days: Days,
 ) -> List<Unsent> {
+  // Only a notice that's owed is sent, only in time, and never after it has been delivered.
+  claim before deliver(_, notice) {
+    ids.has(notice.hearing)
+      and is_owed(old @known_dates, hearings, notice)
+      and notice.issued_on == today
+      and days_between(today, notice.new_date) >= notice_days
+  }
+
+  claim before deliver(_, notice) {
+    every deliver(_, earlier) returned _ { not earlier.is_for(notice.hearing, notice.party) }
+  }
+
+  claim identical(@by_id, old @by_id)
+  claim only_catches_up(old @known_dates, @known_dates, hearings)
+  claim are_deliveries_recorded(old @known_dates, @known_dates, hearings, ids)
+  claim are_told_or_reported(@known_dates, hearings, result, ids)
+  claim every entry in result { is_excused(entry.notice, today, notice_days) }
+
   var unsent = List<Unsent>()
-  for hearing in ids {
+  for at, hearing in ids {
+    invariant only_catches_up(old @known_dates, @known_dates, hearings)
+    invariant are_deliveries_recorded(old @known_dates, @known_dates, hearings, ids)
+    invariant are_told_or_reported(@known_dates, hearings, unsent, ids[..at])
+    invariant every entry in unsent { is_excused(entry.notice, today, notice_days) }
+
     listed = hearings.at(hearing)
-    for party in @known_dates.rights_of(hearing) {
+    parties = @known_dates.rights_of(hearing)
+    for position, party in parties {
+      invariant only_catches_up(old @known_dates, @known_dates, hearings)
+      invariant are_deliveries_recorded(old @known_dates, @known_dates, hearings, ids)
+      invariant are_told_or_reported(@known_dates, hearings, unsent, ids[..at])
+      invariant every entry in unsent { is_excused(entry.notice, today, notice_days) }
+      invariant every done in parties[..position] {
+        is_told_or_reported(@known_dates, hearings, unsent, hearing, done)
+      }
+
       old_date = @known_dates.at(hearing, party)
       if old_date == listed.date { continue }
 
@@ -106,4 +139,94 @@ pub fn Parties.notify(
 // This is the only place that calls a notifier, so claims about its calls cover every notice.
 pub fn deliver(parties: IdMap<Party>, notice: Notice) fails Undelivered {
   parties.at(notice.party).notifier(notice)
+}
+
+pub spec fn Notice.is_for(self, hearing: HearingId, party: PartyId) -> Bool {
+  @hearing == hearing and @party == party
+}
+
+// The notice takes its party from the date that they know to the hearing's real one.
+pub spec fn is_owed(known_dates: KnownDates, hearings: IdMap<Hearing>, notice: Notice) -> Bool {
+  known_dates.get(notice.hearing, notice.party) == notice.old_date
+    and hearings.get(notice.hearing)?.date == notice.new_date
+    and notice.old_date != notice.new_date
+}
+
+// The same parties belong to the same hearings, and a known date only changes to the real one.
+pub spec fn only_catches_up(
+  before: KnownDates,
+  after: KnownDates,
+  hearings: IdMap<Hearing>,
+) -> Bool {
+  every hearing: HearingId {
+    every party: PartyId {
+      after.has(hearing, party) == before.has(hearing, party)
+        and (after.get(hearing, party) == before.get(hearing, party)
+          or after.get(hearing, party) == hearings.get(hearing)?.date)
+    }
+  }
+}
+
+// A known date changes if a notice of it is delivered, and only then.
+pub spec fn are_deliveries_recorded(
+  before: KnownDates,
+  after: KnownDates,
+  hearings: IdMap<Hearing>,
+  ids: [HearingId],
+) -> Bool {
+  (every deliver(_, notice) returned _ {
+    ids.has(notice.hearing)
+      and is_owed(before, hearings, notice)
+      and after.get(notice.hearing, notice.party) == notice.new_date
+  })
+    and every hearing: HearingId {
+      every party: PartyId {
+        after.get(hearing, party) == before.get(hearing, party)
+          or any deliver(_, notice) returned _ { notice.is_for(hearing, party) }
+      }
+    }
+}
+
+// Each party to these hearings either knows its date or is in `unsent`.
+pub spec fn are_told_or_reported(
+  known_dates: KnownDates,
+  hearings: IdMap<Hearing>,
+  unsent: [Unsent],
+  ids: [HearingId],
+) -> Bool {
+  every hearing in ids {
+    every party: PartyId {
+      is_told_or_reported(known_dates, hearings, unsent, hearing, party)
+    }
+  }
+}
+
+pub spec fn is_told_or_reported(
+  known_dates: KnownDates,
+  hearings: IdMap<Hearing>,
+  unsent: [Unsent],
+  hearing: HearingId,
+  party: PartyId,
+) -> Bool {
+  known_date = known_dates.get(hearing, party) else return true
+  hearings.get(hearing)?.date == known_date
+    or any entry in unsent { entry.notice.is_for(hearing, party) }
+}
+
+// A notice may only be left unsent if it's too late or its notifier failed.
+pub spec fn is_excused(notice: Notice, today: Date, notice_days: Days) -> Bool {
+  days_between(today, notice.new_date) < notice_days
+    or any deliver(_, tried) failed _ { tried == notice }
+}
+
+// Nobody has been given a date after the real one.
+pub spec fn is_never_ahead(known_dates: KnownDates, hearings: IdMap<Hearing>) -> Bool {
+  every hearing: HearingId {
+    every party: PartyId {
+      if known_dates.get(hearing, party) is some(known_date)
+          and hearings.get(hearing) is some(listed) {
+        days_between(known_date, listed.date) >= 0
+      }
+    }
+  }
 }
