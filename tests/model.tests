@@ -1,0 +1,179 @@
+// Compares a Court with a slow model that's written from the spec, and counts days in March as
+// Ints.
+import ../dates { march }
+import ../post { FakePost, Post, post_to }
+
+import adjournment { Calendar, Court, HearingId, Notice, Unsent, Weekday, session }
+import time { days_between }
+
+with Post = FakePost {}
+
+// The ranges are small so that links, dates and parties often overlap.
+type HearingNumber = Int where 0 <= it < 5
+type PartyNumber = Int where 0 <= it < 3
+type FewDays = Int where 0 <= it <= 9
+type Day = Int where 1 <= it <= 40
+
+data Link { predecessor: HearingNumber, dependent: HearingNumber, gap: FewDays }
+
+data Setup {
+  closed_weekdays: List<FewDays>,
+  holidays: List<Day>,
+  notice_days: FewDays,
+  days: [FewDays; 5],
+  gaps: [[FewDays; 5]; 5],
+  is_party: [[Bool; 3]; 5],
+}
+
+type Step = adjourn(HearingNumber, FewDays) | resend | wait(FewDays) | toggle_post(PartyNumber)
+
+// A hearing, a party, the old day and the new day.
+type Letter = (Int, Int, Int, Int)
+
+type Model {
+  setup: Setup,
+  days: List<Int>,
+  links: List<Link> = [],
+  today: Int = 0,
+  is_down: [Bool; 3] = [false; 3],
+  owed: List<Letter> = [],
+  sent: List<Letter> = [],
+}
+
+// Day 1 is a Monday, when the court always sits.
+fn Model.is_court_day(self, day: Int) -> Bool {
+  weekday = (day - 1).floor_mod(7)
+  (weekday == 0 or not @setup.closed_weekdays.any(closed => closed == weekday))
+    and not @setup.holidays.any(holiday => holiday == day)
+}
+
+fn Model.accepts(self, hearing: Int, day: Int) -> Bool {
+  day > @days[hearing] and @is_court_day(day) and day - @today >= @setup.notice_days
+}
+
+// Moves one hearing by one court day at a time, until no link is broken. Returns those that moved.
+fn Model.adjourn(edit self, hearing: Int, day: Int) -> List<Int> {
+  old_days = copy @days
+  @days[hearing] = day
+  while @links.first_where(it => @days[it.dependent] - @days[it.predecessor] < it.gap)
+      is some(link) {
+    var next = @days[link.dependent] + 1
+    while not @is_court_day(next) { next += 1 }
+    @days[link.dependent] = next
+  }
+
+  moved = [0, 1, 2, 3, 4].filter(number => @days[number] != old_days[number])
+  for number in moved {
+    for party in 0..3 {
+      if not @setup.is_party[number][party] { continue }
+      old_day = @owed.first_where(it => it.0 == number and it.1 == party).map(it => it.2)
+        else old_days[number]
+      @owed.retain(it => it.0 != number or it.1 != party)
+      @owed.push((number, party, old_day, @days[number]))
+    }
+  }
+
+  moved
+}
+
+// Sends what's owed for `hearings`, and returns what it couldn't.
+fn Model.send(edit self, hearings: [Int]) -> List<Letter> {
+  due = @owed.filter(it => hearings.has(it.0))
+  posted = due.filter(it => not @is_down[it.1] and it.3 - @today >= @setup.notice_days)
+  @sent.extend(posted)
+  @owed.retain(it => not posted.has(it))
+  due.filter(it => not posted.has(it)).sorted()
+}
+
+fn day_of(date: time.Date) -> Int { days_between(march(0), date) }
+
+// Hearings and parties are named by their numbers.
+fn letter_of(notice: Notice) -> Letter {
+  hearing = notice.title.to_int() else panic("a title is a number")
+  party = notice.party_name.to_int() else panic("a name is a number")
+  (hearing, party, day_of(notice.old_date), day_of(notice.new_date))
+}
+
+fn letters_in(unsent: [Unsent]) -> List<Letter> { unsent.map(it => letter_of(it.notice)).sorted() }
+
+// Gives the court its hearings, parties and links, and gives the model the links that it accepts.
+fn fill(edit court: Court, edit model: Model) -> List<HearingId> {
+  ids = List.filled_by(5, number => court.add_hearing("{number}", march(model.days[number])))
+  for number in 0..3 {
+    party = court.add_party("{number}", notice => post_to("{number}", notice))
+    for hearing, id in ids {
+      if model.setup.is_party[hearing][number] { court.join(party, id) }
+    }
+  }
+
+  for predecessor in 0..5 {
+    for dependent in 0..5 {
+      gap = model.setup.gaps[predecessor][dependent]
+      if predecessor != dependent and model.days[dependent] - model.days[predecessor] >= gap {
+        court.link(ids[predecessor], ids[dependent], gap)
+        model.links.push(Link { predecessor, dependent, gap })
+      } else {
+        expect court.link(ids[predecessor], ids[dependent], gap) fails _
+      }
+    }
+  }
+
+  ids
+}
+
+fn adjourn_both(edit court: Court, edit model: Model, ids: [HearingId], hearing: Int, day: Int) {
+  if not model.accepts(hearing, day) {
+    expect court.adjourn(ids[hearing], march(day), march(model.today)) fails _
+    return
+  }
+
+  old_days = copy model.days
+  moved = model.adjourn(hearing, day)
+  expected_unsent = model.send(moved)
+  outcome = court.adjourn(ids[hearing], march(day), march(model.today))
+  expect (outcome is :all_sent(_)) == expected_unsent.is_empty()
+  if outcome is :some_unsent(_, unsent) { expect letters_in(unsent) == expected_unsent }
+
+  moves = match outcome {
+    :all_sent(moves) | :some_unsent(moves, _) => moves
+  }
+
+  expect moves.size == moved.size and moves.map(move => move.new_date).is_sorted()
+  for number in moved {
+    expect moves.has(adjournment.Move {
+      hearing: ids[number],
+      old_date: march(old_days[number]),
+      new_date: march(model.days[number]),
+    })
+  }
+}
+
+test "a court agrees with the model" (setup: Setup, steps: List<Step>) {
+  session(() => {
+    var model = Model { setup, days: setup.days.map(day => Int(day)) }
+    weekdays = Weekday.all.filter(it => it == :monday or not setup.closed_weekdays.has(Int(it)))
+    var court = Court.new(Calendar.new(weekdays, setup.holidays.map(march)), setup.notice_days)
+    ids = fill(edit court, edit model)
+    for step in steps {
+      match step {
+        :adjourn(hearing, delay) =>
+          adjourn_both(edit court, edit model, ids, hearing, model.days[hearing] + delay - 1)
+        :resend =>
+          expect letters_in(court.resend(march(model.today))) == model.send([0, 1, 2, 3, 4])
+        :wait(days) => model.today += days
+        :toggle_post(party) => {
+          model.is_down[party] = not model.is_down[party]
+          if not Post.down.swap_remove("{party}") { Post.down.add("{party}") }
+        }
+      }
+
+      expect ids.map(id => court.hearing(id)?.date) == model.days.map(day => some(march(day)))
+      expect Post.sent.map(((_, notice)) => letter_of(notice)).sorted() == model.sent.sorted()
+    }
+
+    expect Post.sent.all(((address, notice)) => address == notice.party_name)
+    expect Post.sent.all(
+      ((_, notice)) => days_between(notice.issued_on, notice.new_date) >= setup.notice_days
+    )
+  })
+}
