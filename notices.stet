@@ -37,6 +37,17 @@ pub data Unsent { notice: Notice, obstacle: Obstacle }
 // A notice that's too late would leave less than the statutory days, so it isn't sent.
 pub type Obstacle = undelivered(reason: Text) | too_late
 
+Unsent is Shown {
+  fn text(self) -> Text {
+    why = match @obstacle {
+      :undelivered(reason) => reason
+      :too_late => "it's too late to give the statutory notice"
+    }
+
+    "{@notice.party_name} hasn't been told that {@notice}: {why}"
+  }
+}
+
 // Links each hearing to its parties, with the date that each was last given.
 pub type KnownDates = ManyToMany<Hearing, Party, Date>
 
