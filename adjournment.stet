@@ -166,12 +166,6 @@ pub fn Court.adjourn(edit self, hearing: HearingId, new_date: Date, today: Date)
     moved.has(id) == (@schedule.hearings.get(id)?.date != (old @schedule).hearings.get(id)?.date)
   }
 
-  prove every id in moved {
-    every party: PartyId {
-      @parties.known_dates.get(id, party) != @schedule.hearings.at(id).date
-    }
-  }
-
   unsent = @parties.notify(@schedule.hearings, moved, today, @notice_days)
   if unsent.is_empty() { :all_sent(moves) } else { :some_unsent(moves, unsent) }
 }

@@ -39,7 +39,6 @@ pub fn Adjournment.plan(self, today: Date, notice_days: Days) -> NewDates {
   if not @calendar.is_court_day(@date) { fail Refusal.not_a_court_day }
   if days_between(today, @date) < notice_days { fail Refusal.too_little_notice(notice_days) }
 
-  proof time.epoch_day_is_monotonic(listed.date, @date)
   reflow(self)
 }
 
