@@ -1,8 +1,13 @@
-// Adjourns far more hearings than a real court has, in the shapes that would show a slow cascade.
+// Adjourns many hearings at once, in the shapes that would show a slow cascade. An argument gives
+// their number. The default is small because a development build keeps every guard, which makes
+// filling the court take quadratic time.
 import adjournment { Calendar, Court, HearingId, Refusal, Weekday }
 import time { Date }
 
-const hearing_count = 100_000
+fn hearing_count() -> Size {
+  [count] = Env.args() else return 5_000
+  Size.of(count.to_int() else panic("give a number")) else panic("give a positive number")
+}
 
 fn day(number: Int) -> Date {
   Date { year: 2027, month: 3, day: 1 }.plus_days(number) else panic("the date is in range")
@@ -15,7 +20,7 @@ fn adjourn_all(
   add_links: fn(edit Court, [HearingId]) fails Refusal,
 ) {
   var court = Court.new(Calendar.new(Weekday.all, holidays: []), notice_days: 14)
-  ids = List.filled_by(hearing_count, at => court.add_hearing("Hearing {at}", day(day_of(at))))
+  ids = List.filled_by(hearing_count(), at => court.add_hearing("Hearing {at}", day(day_of(at))))
   prosecutor = court.add_party("Prosecutor", _ => {})
   for id in ids { court.join(prosecutor, id) }
   add_links(edit court, ids)
@@ -23,7 +28,7 @@ fn adjourn_all(
   started = Clock.monotonic()
   :all_sent(moves) = court.adjourn(ids[0], day(100), today: day(0)) else panic("a notice is unsent")
   Console.print("{shape}: {moves.size} hearings moved in {Clock.monotonic() - started}")
-  if moves.size != hearing_count { panic("a hearing didn't move") }
+  if moves.size != ids.size { panic("a hearing didn't move") }
   if moves.any(move => time.days_between(move.old_date, move.new_date) != 100) {
     panic("a hearing moved by the wrong number of days")
   }
