@@ -2,6 +2,8 @@
 
 pub module
 
+must only panic explicitly
+
 import ./calendar
 import ./cascade { Adjournment }
 import ./notices { Parties, deliver, is_excused, is_never_ahead, is_owed, is_told_or_reported }
@@ -102,6 +104,7 @@ pub fn Court.adjourn(edit self, hearing: HearingId, new_date: Date, today: Date)
   }
 
   claim identical(@schedule.gaps, old @schedule.gaps)
+  claim identical(@calendar, old @calendar) and @notice_days == old @notice_days
 
   // No hearing is lost, and one that moves goes to a later court day that leaves time for notice.
   claim every id: HearingId {
@@ -193,6 +196,7 @@ fn Court.adjournment(self, hearing: HearingId, date: Date) -> Adjournment {
 }
 
 fn list_moves(schedule: Schedule, new_dates: NewDates) -> List<Move> {
+  proved require every id, _ in new_dates { schedule.hearings.has(id) }
   claim every move in result { new_dates.get(move.hearing) == move.new_date }
   claim every id, _ in new_dates {
     any move in result { move.hearing == id }

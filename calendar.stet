@@ -39,6 +39,7 @@ pub fn Calendar.is_court_day(self, date: Date) -> Bool {
 
 // Returns the first court day that's at least `days` after `start`, or none if there isn't one.
 pub fn Calendar.first_court_day(self, start: Date, days: Days) -> Date? {
+  claim terminates
   claim if result is some(found) { @is_court_day(found) and days_between(start, found) >= days }
   claim every date: Date {
     if @is_court_day(date) and days_between(start, date) >= days {
@@ -47,6 +48,11 @@ pub fn Calendar.first_court_day(self, start: Date, days: Days) -> Date? {
   }
 
   var date = try start.plus_days(days)
-  while not @is_court_day(date) { date = try date.plus_days(1) }
+  while not @is_court_day(date) {
+    decreases days_between(date, Date { year: 9999, month: 12, day: 31 })
+
+    date = try date.plus_days(1)
+  }
+
   date
 }

@@ -81,6 +81,8 @@ pub fn Parties.notify(
   today: Date,
   notice_days: Days,
 ) -> List<Unsent> {
+  proved require @known_dates.joins(hearings, @by_id) and every id in ids { hearings.has(id) }
+
   // Only a notice that's owed is sent, only in time, and never after it has been delivered.
   claim before deliver(_, notice) {
     ids.has(notice.hearing)
@@ -149,6 +151,8 @@ pub fn Parties.notify(
 
 // This is the only place that calls a notifier, so claims about its calls cover every notice.
 pub fn deliver(parties: IdMap<Party>, notice: Notice) fails Undelivered {
+  proved require parties.has(notice.party)
+
   parties.at(notice.party).notifier(notice)
 }
 
