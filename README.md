@@ -1,3 +1,72 @@
 # adjournment
 
 A Stet package for court listing systems. When a hearing is adjourned, it moves the hearings that depend on it onto court days, and sends each affected party notice of every date that changed.
+
+Add it to a program with `stet add DIR court/adjournment`, where DIR is this folder.
+
+```stet
+import court/adjournment { Calendar, Court }
+import time { Date }
+
+fn march(day: Int) -> Date { Date.of(2027, 3, day) else panic("March has that day") }
+
+fn main() {
+  // A Court holds notifiers, so it's made and used inside a session.
+  adjournment.session(() => {
+    calendar = Calendar.new([:monday, :wednesday, :friday], holidays: [march(26), march(29)])
+    var court = Court.new(calendar, notice_days: 14)
+
+    verdict = court.add_hearing("Verdict", march(1))
+    sentencing = court.add_hearing("Sentencing", march(8))
+    court.link(verdict, sentencing, gap: 7)
+
+    defence = court.add_party("Defence", notice => Console.print("Dear counsel: {notice}"))
+    court.join(defence, verdict)
+    court.join(defence, sentencing)
+
+    match court.adjourn(verdict, march(19), today: march(1)) {
+      :all_sent(moves) => Console.print("{moves.size} hearings moved")
+      :some_unsent(_, unsent) => for entry in unsent { Console.print("{entry}") }
+    }
+  })
+}
+```
+
+    Dear counsel: Verdict has moved from 2027-03-01 to 2027-03-19
+    Dear counsel: Sentencing has moved from 2027-03-08 to 2027-03-31
+    2 hearings moved
+
+demo/main.stet also shows a refused date and a notifier that fails.
+
+| Call | What it does |
+|-|-|
+| `Calendar.new(weekdays, holidays, sitting_dates)` | The court sits on those weekdays and on any listed dates, but never on a holiday. |
+| `add_hearing(title, date)`, `hearing(id)` | Records a hearing as it's listed now, and reads it back. |
+| `link(predecessor, dependent, gap)` | Keeps one hearing at least `gap` days after another. |
+| `add_party(name, notifier)`, `set_notifier(party, notifier)` | Stores a party's notifier, or replaces it. |
+| `join(party, hearing)` | Makes them a party to that hearing. |
+| `preview(hearing, new_date, today)` | Returns the moves that an adjournment would make. |
+| `adjourn(hearing, new_date, today)` | Makes the moves and sends the notices. |
+| `resend(today)` | Sends the notices that are still owed, and returns those that remain. |
+
+`adjourn` fails with a `Refusal` if the new date isn't later than the old one, isn't a court day or leaves too little notice, or if a dependent hearing has no court day left. Gaps and notice are counted in calendar days. `today` has to be the day on which the notifiers send.
+
+## Notifiers
+A notifier is a closure that's given a `Notice`. It may use files, the network or your own ports. If it can't send the notice, it fails with `Undelivered { reason }`. The hearings stay moved, the other parties are still told, and `adjourn` returns `:some_unsent`.
+
+Call `resend` to try those again. Once a notice would leave less than the statutory days, it's reported as `:too_late` and isn't sent, and the clerk has to adjourn that hearing again. If a notifier fails after its message has gone out, `resend` repeats it, so one that can't be sure should drop repeats of the same party, hearing and new date.
+
+A Court is only kept in memory, for one session. Save the moves and any unsent notices in your own records. Use an id only with the Court that made it.
+
+## What's proved
+- A hearing that moves lands on a sitting day that isn't a holiday, later than its old date, and at least the notice days after `today`. The adjourned hearing lands on the clerk's date.
+- Every linked hearing follows its predecessor by at least the gap, at all times.
+- An adjournment is only refused if no dates could keep those rules, and no hearing is put off for longer than they force. A refusal changes nothing and sends nothing.
+- When `adjourn` returns, each party to each hearing that moved has had exactly one notice of its new date, or is in `unsent` because their notifier failed or it was too late. Nobody else has had one.
+- Neither `adjourn` nor `resend` sends a notice with less than the notice days to go. `resend` only sends what's owed, and returns every notice that's still owed afterward.
+- Every id that the package stores finds its hearing or party.
+
+## What's only tested
+These are tested by examples, and against a slow model over generated courts: the lists of moves that `preview` and `adjourn` return, the names in a notice, that it goes through its own party's notifier, that `resend` tries every notice that's in time, and that the cascade ends. test/large.stet times large cascades, and moving 100,000 hearings takes about 0.1 s.
+
+A gap or a notice period that's negative panics where you pass it in. A panic in a notifier isn't caught.
