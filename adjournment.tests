@@ -62,6 +62,8 @@ test "a date that breaks a rule is refused, and nothing moves or is sent" {
 
   session(() => {
     var trial = Trial.new()
+    expect trial.court.preview(trial.verdict, march(day), today: march(today)) fails previewed
+      and previewed == refusal
     _ = trial.court.adjourn(trial.verdict, march(day), today: march(today)) catch e {
       expect e == refusal and trial.has_dates(march(8), march(15)) and letters().is_empty()
       return
@@ -74,6 +76,7 @@ test "a date that breaks a rule is refused, and nothing moves or is sent" {
 test "nothing moves or is sent if a dependent hearing has nowhere to go" {
   session(() => {
     var trial = Trial.new()
+    expect trial.court.preview(trial.verdict, last_date, today: march(8)) fails :no_court_day(_)
     expect trial.court.adjourn(trial.verdict, last_date, today: march(8)) fails :no_court_day(_)
     expect trial.has_dates(march(8), march(15)) and letters().is_empty()
   })
@@ -84,6 +87,7 @@ test "unknown ids are refused" {
     var trial = Trial.new()
     unknown = Id.from_number<Hearing>(99)
     expect trial.court.hearing(unknown) is none
+    expect trial.court.preview(unknown, march(22), today: march(8)) fails :unknown_hearing
     expect trial.court.adjourn(unknown, march(22), today: march(8)) fails :unknown_hearing
     expect trial.court.join(trial.defence, unknown) fails :unknown_hearing
     expect trial.court.join(Id.from_number<Party>(99), trial.verdict) fails :unknown_party

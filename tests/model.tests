@@ -3,7 +3,7 @@
 import ../dates { march }
 import ../post { FakePost, Post, post_to }
 
-import adjournment { Calendar, Court, HearingId, Notice, Unsent, Weekday, session }
+import adjournment { Calendar, Court, HearingId, Notice, Refusal, Unsent, Weekday, session }
 import time { days_between }
 
 with Post = FakePost {}
@@ -47,8 +47,19 @@ fn Model.is_court_day(self, day: Int) -> Bool {
     and not @setup.holidays.any(holiday => holiday == day)
 }
 
-fn Model.accepts(self, hearing: Int, day: Int) -> Bool {
-  day > @days[hearing] and @is_court_day(day) and day - @today >= @setup.notice_days
+fn Model.date_refusal(self, hearing: Int, day: Int) -> Refusal? {
+  if day <= @days[hearing] { return :not_later(march(@days[hearing])) }
+  if not @is_court_day(day) { return :not_a_court_day }
+  if day - @today < @setup.notice_days { return :too_little_notice(@setup.notice_days) }
+  none
+}
+
+fn Model.link(edit self, link: Link) -> Refusal? {
+  if link.predecessor == link.dependent { return :follows_itself }
+  days_apart = @days[link.dependent] - @days[link.predecessor]
+  if days_apart < link.gap { return :gap_not_kept(days_apart, link.gap) }
+  @links.push(link)
+  none
 }
 
 // Moves one hearing by one court day at a time, until no link is broken. Returns those that moved.
@@ -96,6 +107,11 @@ fn letter_of(notice: Notice) -> Letter {
 
 fn letters_in(unsent: [Unsent]) -> List<Letter> { unsent.map(it => letter_of(it.notice)).sorted() }
 
+fn refusal_of(call: fn() fails Refusal) -> Refusal? {
+  call() catch refusal { return refusal }
+  none
+}
+
 // Gives the court its hearings, parties and links, and gives the model the links that it accepts.
 fn fill(edit court: Court, edit model: Model) -> List<HearingId> {
   ids = List.filled_by(5, number => court.add_hearing("{number}", march(model.days[number])))
@@ -109,12 +125,8 @@ fn fill(edit court: Court, edit model: Model) -> List<HearingId> {
   for predecessor in 0..5 {
     for dependent in 0..5 {
       gap = model.setup.gaps[predecessor][dependent]
-      if predecessor != dependent and model.days[dependent] - model.days[predecessor] >= gap {
-        court.link(ids[predecessor], ids[dependent], gap)
-        model.links.push(Link { predecessor, dependent, gap })
-      } else {
-        expect court.link(ids[predecessor], ids[dependent], gap) fails _
-      }
+      expect refusal_of(() => court.link(ids[predecessor], ids[dependent], gap))
+        == model.link(Link { predecessor, dependent, gap })
     }
   }
 
@@ -122,15 +134,19 @@ fn fill(edit court: Court, edit model: Model) -> List<HearingId> {
 }
 
 fn adjourn_both(edit court: Court, edit model: Model, ids: [HearingId], hearing: Int, day: Int) {
-  if not model.accepts(hearing, day) {
-    expect court.adjourn(ids[hearing], march(day), march(model.today)) fails _
+  id = ids[hearing]
+  today = march(model.today)
+  if model.date_refusal(hearing, day) is some(refusal) {
+    expect refusal_of(() => { _ = court.preview(id, march(day), today) }) == refusal
+    expect refusal_of(() => { _ = court.adjourn(id, march(day), today) }) == refusal
     return
   }
 
   old_days = copy model.days
   moved = model.adjourn(hearing, day)
   expected_unsent = model.send(moved)
-  outcome = court.adjourn(ids[hearing], march(day), march(model.today))
+  previewed = court.preview(id, march(day), today)
+  outcome = court.adjourn(id, march(day), today)
   expect (outcome is :all_sent(_)) == expected_unsent.is_empty()
   if outcome is :some_unsent(_, unsent) { expect letters_in(unsent) == expected_unsent }
 
@@ -138,6 +154,7 @@ fn adjourn_both(edit court: Court, edit model: Model, ids: [HearingId], hearing:
     :all_sent(moves) | :some_unsent(moves, _) => moves
   }
 
+  expect previewed == moves
   expect moves.size == moved.size and moves.map(move => move.new_date).is_sorted()
   for number in moved {
     expect moves.has(adjournment.Move {
