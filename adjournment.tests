@@ -170,3 +170,21 @@ test "owed notices go through a new notifier" {
 
   expect Post.sent.map(((address, _)) => address) == ["by hand", "by hand"]
 }
+
+test "a party who joins after a move isn't told of it, even if others are still owed it" {
+  session(() => {
+    var trial = Trial.with_defence_untold()
+    witness = trial.court.add_party("Witness", notice => post_to("home", notice))
+    trial.court.join(witness, trial.verdict)
+    expect trial.court.resend(today: march(8)).is_empty()
+    expect Post.sent.map(((address, _)) => address) == ["chambers", "chambers"]
+
+    Post.sent.clear()
+    _ = trial.court.adjourn(trial.verdict, march(23), today: march(8))
+  })
+
+  expect letters() == [
+    "chambers: Verdict has moved from 2027-03-22 to 2027-03-23",
+    "home: Verdict has moved from 2027-03-22 to 2027-03-23",
+  ]
+}

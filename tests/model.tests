@@ -3,19 +3,20 @@ import ../dates { last_date, march }
 import ../post { FakePost, Post, post_to }
 
 import adjournment {
-  Calendar, Court, Hearing, HearingId, Notice, Refusal, Unsent, Weekday, session,
+  Calendar, Court, Hearing, HearingId, Notice, PartyId, Refusal, Unsent, Weekday, session,
 }
 import time { Date, days_between }
 
 with Post = FakePost {}
 
-// The ranges are small so that links, dates and parties often overlap.
-type HearingNumber = Int where 0 <= it < 5
-type PartyNumber = Int where 0 <= it < 3
+// The ranges are small so that links, dates and parties often overlap. A court starts with five
+// hearings and three parties, and a number wraps around to name one that it has.
+type HearingNumber = Int where 0 <= it < 8
+type PartyNumber = Int where 0 <= it < 5
 type FewDays = Int where 0 <= it <= 9
 type Day = Int where 1 <= it <= 40
 
-data Link { predecessor: HearingNumber, dependent: HearingNumber, gap: FewDays }
+data Link { predecessor: Int, dependent: Int, gap: FewDays }
 
 // The last two are set in the final weeks of 9999, where a calendar soon runs out of court days.
 table Era     | last_day: Int? | sits_weekly: Bool {
@@ -35,19 +36,32 @@ data Setup {
   is_party: [[Bool; 3]; 5],
 }
 
-type Step = adjourn(HearingNumber, FewDays) | resend | wait(FewDays) | toggle_post(PartyNumber)
+type Step =
+  | adjourn(HearingNumber, delay: FewDays)
+  | resend
+  | wait(FewDays)
+  | toggle_post(PartyNumber)
+  | add_hearing(Day)
+  | link(HearingNumber, HearingNumber, gap: FewDays)
+  | add_party
+  | join(PartyNumber, HearingNumber)
+  | set_notifier(PartyNumber)
 
 // A hearing, a party, the old day and the new day.
 type Letter = (Int, Int, Int, Int)
 
 type Model {
   setup: Setup,
-  days: List<Int>,
+  days: List<Int> = [],
   links: List<Link> = [],
+  addresses: List<Text> = [],
+  hearings_and_parties: Set<(Int, Int)> = Set(),
   today: Int = 0,
-  is_down: [Bool; 3] = [false; 3],
+  down: Set<Text> = Set(),
   owed: List<Letter> = [],
-  sent: List<Letter> = [],
+
+  // Each letter, with its address and the day on which it was sent.
+  sent: List<(Letter, Text, Int)> = [],
 }
 
 // Day 1 is a Monday in every era.
@@ -79,6 +93,8 @@ fn Model.is_court_day(self, day: Int) -> Bool {
   (@setup.sits_on((day - 1).floor_mod(7)) or @setup.sitting_days.any(listed => listed == day))
     and not @setup.holidays.any(holiday => holiday == day)
 }
+
+fn Model.numbers(self) -> List<Int> { List.filled_by(@days.size, number => number) }
 
 fn Model.hearing(self, number: Int) -> Hearing {
   Hearing { title: "{number}", date: @setup.date(@days[number]) }
@@ -116,10 +132,10 @@ fn Model.days_after(self, hearing: Int, day: Int) -> List<Int> {
 // Returns the hearings that moved.
 fn Model.move_to(edit self, take days: List<Int>) -> List<Int> {
   old_days = replace(edit @days, days)
-  moved = [0, 1, 2, 3, 4].filter(number => @days[number] != old_days[number])
+  moved = @numbers().filter(number => @days[number] != old_days[number])
   for number in moved {
-    for party in 0..3 {
-      if not @setup.is_party[number][party] { continue }
+    for party in 0..@addresses.size {
+      if not @hearings_and_parties.has((number, party)) { continue }
       old_day = @owed.first_where(it => it.0 == number and it.1 == party).map(it => it.2)
         else old_days[number]
       @owed.retain(it => it.0 != number or it.1 != party)
@@ -133,8 +149,8 @@ fn Model.move_to(edit self, take days: List<Int>) -> List<Int> {
 // Sends what's owed for `hearings`, and returns what it couldn't.
 fn Model.send(edit self, hearings: [Int]) -> List<Letter> {
   due = @owed.filter(it => hearings.has(it.0))
-  posted = due.filter(it => not @is_down[it.1] and it.3 - @today >= @setup.notice_days)
-  @sent.extend(posted)
+  posted = due.filter(it => not @down.has(@addresses[it.1]) and it.3 - @today >= @setup.notice_days)
+  @sent.extend(posted.map(it => (it, @addresses[it.1], @today)))
   @owed.retain(it => not posted.has(it))
   due.filter(it => not posted.has(it)).sorted()
 }
@@ -155,54 +171,96 @@ fn refusal_of(call: fn() fails Refusal) -> Refusal? {
   none
 }
 
-// Gives the court its hearings, parties and links, and gives the model the links that it accepts.
-fn fill(edit court: Court, edit model: Model) -> List<HearingId> {
-  ids = List.filled_by(5, number => court.add_hearing("{number}", model.hearing(number).date))
-  for number in 0..3 {
-    party = court.add_party("{number}", notice => post_to("{number}", notice))
-    for hearing, id in ids {
-      if model.setup.is_party[hearing][number] { court.join(party, id) }
+// A court and its model, which take each step together.
+type Pair {
+  court: Court,
+  model: Model,
+  hearings: List<HearingId> = [],
+  parties: List<PartyId> = [],
+}
+
+fn Pair.new(setup: Setup) -> Pair {
+  var pair = Pair { court: Court.new(setup.calendar(), setup.notice_days), model: Model { setup } }
+  for day in setup.days { pair.add_hearing(day) }
+  for party in 0..3 {
+    pair.add_party()
+    for hearing in 0..5 {
+      if setup.is_party[hearing][party] { pair.join(party, hearing) }
     }
   }
 
   for predecessor in 0..5 {
     for dependent in 0..5 {
-      gap = model.setup.gaps[predecessor][dependent]
-      expect refusal_of(() => court.link(ids[predecessor], ids[dependent], gap))
-        == model.link(Link { predecessor, dependent, gap })
+      pair.link(Link { predecessor, dependent, gap: setup.gaps[predecessor][dependent] })
     }
   }
 
-  ids
+  pair
 }
 
-fn adjourn_both(edit court: Court, edit model: Model, ids: [HearingId], hearing: Int, day: Int) {
-  id = ids[hearing]
-  date = model.setup.date(day)
-  today = model.setup.date(model.today)
-  preview_refusal = refusal_of(() => { _ = court.preview(id, date, today) })
-  if model.date_refusal(hearing, day) is some(refusal) {
+fn Pair.add_hearing(edit self, day: Int) {
+  @hearings.push(@court.add_hearing("{@hearings.size}", @model.setup.date(day)))
+  @model.days.push(day)
+}
+
+fn Pair.link(edit self, link: Link) {
+  (predecessor, dependent) = (@hearings[link.predecessor], @hearings[link.dependent])
+  expect refusal_of(() => @court.link(predecessor, dependent, link.gap)) == @model.link(link)
+}
+
+fn Pair.add_party(edit self) {
+  address = "{@parties.size} Court Square"
+  @parties.push(@court.add_party("{@parties.size}", notice => post_to(address, notice)))
+  @model.addresses.push(address)
+}
+
+// Nothing is owed to a newcomer, and what's owed to someone who joins again stays owed.
+fn Pair.join(edit self, party: Int, hearing: Int) {
+  @court.join(@parties[party], @hearings[hearing])
+  @model.hearings_and_parties.add((hearing, party))
+}
+
+fn Pair.set_notifier(edit self, party: Int) {
+  address = "care of {@model.addresses[party]}"
+  @court.set_notifier(@parties[party], notice => post_to(address, notice))
+  @model.addresses[party] = address
+}
+
+fn Pair.toggle_post(edit self, party: Int) {
+  address = @model.addresses[party]
+  if not @model.down.swap_remove(address) { @model.down.add(address) }
+  Post.down = @model.down
+}
+
+fn Pair.adjourn(edit self, hearing: Int, day: Int) {
+  id = @hearings[hearing]
+  date = @model.setup.date(day)
+  today = @model.setup.date(@model.today)
+  preview_refusal = refusal_of(() => { _ = @court.preview(id, date, today) })
+  if @model.date_refusal(hearing, day) is some(refusal) {
     expect preview_refusal == refusal
-    expect refusal_of(() => { _ = court.adjourn(id, date, today) }) == refusal
+    expect refusal_of(() => { _ = @court.adjourn(id, date, today) }) == refusal
     return
   }
 
   // If several hearings have no court day left, the refusal may name any of them.
-  days = model.days_after(hearing, day)
-  stranded = [0, 1, 2, 3, 4].filter(number => model.setup.is_past_the_end(days[number]))
+  days = @model.days_after(hearing, day)
+  stranded = @model.numbers().filter(number => @model.setup.is_past_the_end(days[number]))
   if not stranded.is_empty() {
-    expect stranded.any(number => preview_refusal == Refusal.no_court_day(model.hearing(number)))
-    expect refusal_of(() => { _ = court.adjourn(id, date, today) }) == preview_refusal
+    expect stranded.any(number => preview_refusal == Refusal.no_court_day(@model.hearing(number)))
+    expect refusal_of(() => { _ = @court.adjourn(id, date, today) }) == preview_refusal
     return
   }
 
-  old_days = copy model.days
-  moved = model.move_to(days)
-  expected_unsent = model.send(moved)
-  previewed = court.preview(id, date, today)
-  outcome = court.adjourn(id, date, today)
+  old_days = copy @model.days
+  moved = @model.move_to(days)
+  expected_unsent = @model.send(moved)
+  previewed = @court.preview(id, date, today)
+  outcome = @court.adjourn(id, date, today)
   expect (outcome is :all_sent(_)) == expected_unsent.is_empty()
-  if outcome is :some_unsent(_, unsent) { expect model.setup.letters_in(unsent) == expected_unsent }
+  if outcome is :some_unsent(_, unsent) {
+    expect @model.setup.letters_in(unsent) == expected_unsent
+  }
 
   moves = match outcome {
     :all_sent(moves) | :some_unsent(moves, _) => moves
@@ -212,40 +270,62 @@ fn adjourn_both(edit court: Court, edit model: Model, ids: [HearingId], hearing:
   expect moves.size == moved.size and moves.map(move => move.new_date).is_sorted()
   for number in moved {
     expect moves.has(adjournment.Move {
-      hearing: ids[number],
-      old_date: model.setup.date(old_days[number]),
-      new_date: model.hearing(number).date,
+      hearing: @hearings[number],
+      old_date: @model.setup.date(old_days[number]),
+      new_date: @model.hearing(number).date,
     })
   }
 }
 
-test "a court agrees with the model" (setup: Setup, steps: List<Step>) {
-  session(() => {
-    var model = Model { setup, days: setup.days.map(day => Int(day)) }
-    var court = Court.new(setup.calendar(), setup.notice_days)
-    ids = fill(edit court, edit model)
-    for step in steps {
-      match step {
-        :adjourn(hearing, delay) => {
-          day = setup.at_most_last(model.days[hearing] + delay - 1)
-          adjourn_both(edit court, edit model, ids, hearing, day)
-        }
-        :resend => expect setup.letters_in(court.resend(setup.date(model.today)))
-          == model.send([0, 1, 2, 3, 4])
-        :wait(days) => model.today = setup.at_most_last(model.today + days)
-        :toggle_post(party) => {
-          model.is_down[party] = not model.is_down[party]
-          if not Post.down.swap_remove("{party}") { Post.down.add("{party}") }
-        }
-      }
+fn Pair.resend(edit self) {
+  unsent = @court.resend(@model.setup.date(@model.today))
+  expect @model.setup.letters_in(unsent) == @model.send(@model.numbers())
+}
 
-      for number, id in ids { expect court.hearing(id) == model.hearing(number) }
-      expect Post.sent.map(((_, notice)) => setup.letter_of(notice)).sorted() == model.sent.sorted()
+fn Pair.take_step(edit self, step: Step) {
+  (hearing_count, party_count) = (@hearings.size, @parties.size)
+  match step {
+    :adjourn(number, delay) => {
+      hearing = number % hearing_count
+      @adjourn(hearing, @model.setup.at_most_last(@model.days[hearing] + delay - 1))
     }
+    :resend => @resend()
+    :wait(days) => @model.today = @model.setup.at_most_last(@model.today + days)
+    :toggle_post(party) => @toggle_post(party % party_count)
+    :add_hearing(day) => @add_hearing(day)
+    :link(first, second, gap) =>
+      @link(Link { predecessor: first % hearing_count, dependent: second % hearing_count, gap })
+    :add_party => @add_party()
+    :join(party, hearing) => @join(party % party_count, hearing % hearing_count)
+    :set_notifier(party) => @set_notifier(party % party_count)
+  }
+}
 
-    expect Post.sent.all(((address, notice)) => address == notice.party_name)
-    expect Post.sent.all(
-      ((_, notice)) => days_between(notice.issued_on, notice.new_date) >= setup.notice_days
-    )
+fn Pair.expect_agreement(self) {
+  setup = @model.setup
+  for number, id in @hearings { expect @court.hearing(id) == @model.hearing(number) }
+
+  sent = Post.sent.map(
+    ((address, notice)) => (setup.letter_of(notice), address, setup.day_of(notice.issued_on))
+  )
+
+  expect sent.sorted() == @model.sent.sorted()
+  for (_, notice) in Post.sent {
+    (hearing, party, _, _) = setup.letter_of(notice)
+    expect notice.hearing == @hearings[hearing] and notice.party == @parties[party]
+    expect days_between(notice.issued_on, notice.new_date) >= setup.notice_days
+  }
+}
+
+// The last resend brings to light any notice that's wrongly owed, or that has been lost.
+fn compare(setup: Setup, steps: List<Step>) {
+  session(() => {
+    var pair = Pair.new(setup)
+    for step in steps + [Step.resend] {
+      pair.take_step(step)
+      pair.expect_agreement()
+    }
   })
 }
+
+test "a court agrees with the model" (setup: Setup, steps: List<Step>) { compare(setup, steps) }
