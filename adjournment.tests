@@ -150,6 +150,9 @@ test "a notice that's too late is held back until the hearing is adjourned again
     var trial = Trial.with_defence_untold()
     unsent = trial.court.resend(today: march(9))
     expect unsent.map(it => (it.notice.hearing, it.obstacle)) == [(trial.verdict, :too_late)]
+    expect "{unsent[0]}"
+      == "Defence hasn't been told that Verdict has moved from 2027-03-08 to 2027-03-22: "
+        + "it's too late to give the statutory notice"
     expect trial.court.adjourn(trial.verdict, march(23), today: march(9)) is :all_sent(_)
     expect trial.court.resend(today: march(9)).is_empty()
   })

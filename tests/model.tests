@@ -3,7 +3,7 @@ import ../dates { last_date, march }
 import ../post { FakePost, Post, post_to }
 
 import adjournment {
-  Calendar, Court, Hearing, HearingId, Notice, PartyId, Refusal, Unsent, Weekday, session,
+  Calendar, Court, Hearing, HearingId, Notice, Obstacle, PartyId, Refusal, Unsent, Weekday, session,
 }
 import time { Date, days_between }
 
@@ -59,6 +59,7 @@ type Model {
   today: Int = 0,
   down: Set<Text> = Set(),
   owed: List<Letter> = [],
+  attempts: Int = 0,
 
   // Each letter, with its address and the day on which it was sent.
   sent: List<(Letter, Text, Int)> = [],
@@ -146,13 +147,28 @@ fn Model.move_to(edit self, take days: List<Int>) -> List<Int> {
   moved
 }
 
-// Sends what's owed for `hearings`, and returns what it couldn't.
-fn Model.send(edit self, hearings: [Int]) -> List<Letter> {
-  due = @owed.filter(it => hearings.has(it.0))
-  posted = due.filter(it => not @down.has(@addresses[it.1]) and it.3 - @today >= @setup.notice_days)
-  @sent.extend(posted.map(it => (it, @addresses[it.1], @today)))
-  @owed.retain(it => not posted.has(it))
-  due.filter(it => not posted.has(it)).sorted()
+fn Model.obstacle(self, letter: Letter) -> Obstacle? {
+  (_, party, _, new_day) = letter
+  if new_day - @today < @setup.notice_days { return :too_late }
+  if @down.has(@addresses[party]) { return :undelivered("{@addresses[party]} is down") }
+  none
+}
+
+// Sends what's owed for `hearings`, and returns what it couldn't, and why.
+fn Model.send(edit self, hearings: [Int]) -> List<(Letter, Obstacle)> {
+  var unsent = List<(Letter, Obstacle)>()
+  for letter in @owed.filter(it => hearings.has(it.0)).sorted() {
+    obstacle = @obstacle(letter)
+    if obstacle != Obstacle.too_late { @attempts += 1 }
+    if obstacle is some(found) {
+      unsent.push((letter, found))
+    } else {
+      @sent.push((letter, @addresses[letter.1], @today))
+      @owed.retain(it => it != letter)
+    }
+  }
+
+  unsent
 }
 
 // Hearings and parties are named by their numbers.
@@ -162,8 +178,8 @@ fn Setup.letter_of(self, notice: Notice) -> Letter {
   (hearing, party, @day_of(notice.old_date), @day_of(notice.new_date))
 }
 
-fn Setup.letters_in(self, unsent: [Unsent]) -> List<Letter> {
-  unsent.map(it => @letter_of(it.notice)).sorted()
+fn Setup.letters_in(self, unsent: [Unsent]) -> List<(Letter, Obstacle)> {
+  unsent.map(it => (@letter_of(it.notice), it.obstacle)).sorted_by(it => it.0)
 }
 
 fn refusal_of(call: fn() fails Refusal) -> Refusal? {
@@ -309,7 +325,7 @@ fn Pair.expect_agreement(self) {
     ((address, notice)) => (setup.letter_of(notice), address, setup.day_of(notice.issued_on))
   )
 
-  expect sent.sorted() == @model.sent.sorted()
+  expect sent.sorted() == @model.sent.sorted() and Post.send.calls.size == @model.attempts
   for (_, notice) in Post.sent {
     (hearing, party, _, _) = setup.letter_of(notice)
     expect notice.hearing == @hearings[hearing] and notice.party == @parties[party]
