@@ -188,7 +188,8 @@ pub fn Court.resend(edit self, today: Date) -> List<Unsent> uses tasks {
     }
   }
 
-  @parties.notify(@schedule.hearings, @schedule.hearings.ids(), today, @notice_days)
+  untold = @parties.untold_hearings(@schedule.hearings)
+  @parties.notify(@schedule.hearings, untold, today, @notice_days)
 }
 
 fn Court.adjournment(self, hearing: HearingId, date: Date) -> Adjournment {

@@ -145,6 +145,23 @@ test "a resend reaches only those who weren't told, and only once" {
   ]
 }
 
+test "a resend begins with the soonest hearing, whichever was recorded first" {
+  session(() => {
+    var trial = Trial.with_defence_untold()
+    bail = trial.court.add_hearing("Bail", march(2))
+    trial.court.join(trial.defence, bail)
+    Post.down.add("chambers")
+    _ = trial.court.adjourn(bail, march(23), today: march(8))
+
+    unsent = trial.court.resend(today: march(8))
+    expect unsent.map(it => it.notice.title) == ["Verdict", "Bail", "Sentencing"]
+    Post.down.clear()
+    expect trial.court.resend(today: march(8)).is_empty()
+  })
+
+  expect Post.sent.map(((_, notice)) => notice.title) == ["Verdict", "Bail", "Sentencing"]
+}
+
 test "a notice that's too late is held back until the hearing is adjourned again" {
   session(() => {
     var trial = Trial.with_defence_untold()

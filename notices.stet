@@ -73,6 +73,35 @@ pub fn Parties.join(edit self, party: PartyId, hearing: HearingId, known_date: D
   _ = @known_dates.add(hearing, party, known_date)
 }
 
+// Returns the hearings that some party hasn't been told the date of, soonest first.
+pub fn Parties.untold_hearings(self, hearings: IdMap<Hearing>) -> List<HearingId> {
+  claim every id in result { hearings.has(id) }
+  claim every id: HearingId {
+    every party: PartyId {
+      if hearings.get(id) is some(listed) and @known_dates.get(id, party) is some(known_date) {
+        known_date == listed.date or result.has(id)
+      }
+    }
+  }
+
+  var untold = hearings.ids().filter(id => @is_anyone_untold(id, hearings.at(id).date))
+  prove every id: HearingId {
+    if hearings.has(id) and @is_anyone_untold(id, hearings.at(id).date) { untold.has(id) }
+  }
+  spec unsorted = untold
+  untold.sort_by(id => hearings.at(id).date)
+  prove every id in unsorted { untold.has(id) }
+  untold
+}
+
+fn Parties.is_anyone_untold(self, hearing: HearingId, date: Date) -> Bool {
+  claim every party: PartyId {
+    if @known_dates.get(hearing, party) is some(known_date) and known_date != date { result }
+  }
+
+  @known_dates.rights_of(hearing).any(party => @known_dates.at(hearing, party) != date)
+}
+
 // Sends the notices that are owed for the hearings in `ids`, and returns those that it couldn't.
 pub fn Parties.notify(
   edit self,

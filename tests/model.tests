@@ -338,8 +338,10 @@ fn compare(setup: Setup, steps: List<Step>) {
   session(() => {
     var pair = Pair.new(setup)
     for step in steps + [Step.resend] {
+      sent_before = Post.sent.size
       pair.take_step(step)
       pair.expect_agreement()
+      expect Post.sent[sent_before..].map(((_, notice)) => notice.new_date).is_sorted()
     }
   })
 }
