@@ -91,6 +91,13 @@ pub fn Court.join(edit self, party: PartyId, hearing: HearingId) fails Refusal {
 // Returns the moves that `adjourn` would make, in order of their new dates, and changes nothing.
 pub fn Court.preview(self, hearing: HearingId, new_date: Date, today: Date) -> List<Move>
     fails Refusal {
+  // A refusal gives the first rule that the clerk's date breaks.
+  claim if @date_refusal(hearing, new_date, today) is some(reason) {
+    fails refusal and refusal == reason
+  } else {
+    succeeds or fails :no_court_day(_)
+  }
+
   list_moves(@schedule, @adjournment(hearing, new_date).plan(today, @notice_days))
 }
 
@@ -103,6 +110,16 @@ pub fn Court.adjourn(edit self, hearing: HearingId, new_date: Date, today: Date)
     @hearing(hearing) is some(adjourned) and adjourned.date == new_date
   }
 
+  // It does just what `preview` said that it would.
+  claim if (old self).preview(hearing, new_date, today) returns moves {
+    succeeds and moves_in(result) == moves
+  }
+
+  claim if (old self).preview(hearing, new_date, today) fails previewed {
+    fails refusal and refusal == previewed
+  }
+
+  claim if succeeds { lists_changes(moves_in(result), old @schedule, @schedule) }
   claim identical(@schedule.gaps, old @schedule.gaps)
   claim identical(@calendar, old @calendar) and @notice_days == old @notice_days
 
@@ -198,7 +215,12 @@ fn Court.adjournment(self, hearing: HearingId, date: Date) -> Adjournment {
 
 fn list_moves(schedule: Schedule, new_dates: NewDates) -> List<Move> {
   proved require every id, _ in new_dates { schedule.hearings.has(id) }
-  claim every move in result { new_dates.get(move.hearing) == move.new_date }
+  claim every move in result {
+    new_dates.get(move.hearing) == move.new_date
+      and schedule.hearings.get(move.hearing)?.date == move.old_date
+  }
+
+  claim is_in_order_without_repeats(result)
   claim every id, _ in new_dates {
     any move in result { move.hearing == id }
   }
@@ -211,4 +233,42 @@ fn list_moves(schedule: Schedule, new_dates: NewDates) -> List<Move> {
 
   moves.sort_by(move => move.new_date)
   moves
+}
+
+spec fn Court.date_refusal(self, hearing: HearingId, new_date: Date, today: Date) -> Refusal? {
+  listed = @hearing(hearing) else return :unknown_hearing
+  if days_between(listed.date, new_date) <= 0 { return :not_later(listed.date) }
+  if not @calendar.is_court_day(new_date) { return :not_a_court_day }
+  if days_between(today, new_date) < @notice_days { return :too_little_notice(@notice_days) }
+  none
+}
+
+spec fn moves_in(outcome: Outcome) -> [Move] {
+  match outcome {
+    :all_sent(moves) | :some_unsent(moves, _) => moves
+  }
+}
+
+// There's one move for each hearing whose date changed, with its true dates, and there are no
+// others.
+spec fn lists_changes(moves: [Move], before: Schedule, after: Schedule) -> Bool {
+  is_in_order_without_repeats(moves)
+    and (every move in moves {
+      before.hearings.get(move.hearing)?.date == move.old_date
+        and after.hearings.get(move.hearing)?.date == move.new_date
+        and move.old_date != move.new_date
+    })
+    and every id: HearingId {
+      before.hearings.get(id)?.date == after.hearings.get(id)?.date
+        or any move in moves { move.hearing == id }
+    }
+}
+
+spec fn is_in_order_without_repeats(moves: [Move]) -> Bool {
+  every second in 0..moves.size {
+    every first in 0..second {
+      moves[first].new_date <= moves[second].new_date
+        and moves[first].hearing != moves[second].hearing
+    }
+  }
 }

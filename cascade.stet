@@ -45,6 +45,7 @@ pub fn Adjournment.plan(self, today: Date, notice_days: Days) -> NewDates {
 // Puts each hearing whose gap the adjournment breaks on the first court day that keeps its gaps.
 fn reflow(adjournment: Adjournment) -> NewDates {
   proved require adjournment.can_move(adjournment.hearing, adjournment.date)
+  claim succeeds or fails :no_court_day(_)
   claim if succeeds { adjournment.allows(result) }
   claim if succeeds {
     every _, date in result { days_between(adjournment.date, date) >= 0 }
@@ -73,6 +74,7 @@ fn reflow(adjournment: Adjournment) -> NewDates {
 fn Cascade.push_dependents(edit self, adjournment: Adjournment, move: Move) {
   proved require adjournment.forces(@new_dates) and @new_dates.get(move.hearing) == move.new_date
   claim if succeeds { adjournment.forces(@new_dates) }
+  claim succeeds or fails :no_court_day(_)
   claim if fails {
     every other: NewDates { not adjournment.allows(other) }
   }

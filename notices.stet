@@ -88,6 +88,7 @@ pub fn Parties.untold_hearings(self, hearings: IdMap<Hearing>) -> List<HearingId
   prove every id: HearingId {
     if hearings.has(id) and @is_anyone_untold(id, hearings.at(id).date) { untold.has(id) }
   }
+
   spec unsorted = untold
   untold.sort_by(id => hearings.at(id).date)
   prove every id in unsorted { untold.has(id) }
