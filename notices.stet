@@ -84,15 +84,18 @@ pub fn Parties.untold_hearings(self, hearings: IdMap<Hearing>) -> List<HearingId
     }
   }
 
-  var untold = hearings.ids().filter(id => @is_anyone_untold(id, hearings.at(id).date))
+  untold = hearings.ids().filter(id => @is_anyone_untold(id, hearings.at(id).date))
   prove every id: HearingId {
     if hearings.has(id) and @is_anyone_untold(id, hearings.at(id).date) { untold.has(id) }
   }
 
-  spec unsorted = untold
-  untold.sort_by(id => hearings.at(id).date)
-  prove every id in unsorted { untold.has(id) }
-  untold
+  var dated = untold.map(id => (hearings.at(id).date, id))
+  dated.sort_by(entry => entry.0)
+  prove every id in untold {
+    any entry in dated { entry.1 == id }
+  }
+
+  dated.map(entry => entry.1)
 }
 
 fn Parties.is_anyone_untold(self, hearing: HearingId, date: Date) -> Bool {
