@@ -44,16 +44,37 @@ pub unique type Court {
   // This is why every move leaves its parties owed a notice.
   claim is_never_ahead(@parties.known_dates, @schedule.hearings)
 
+  // These also bind any method that's added later.
+  claim every method {
+    identical(@calendar, old @calendar) and @notice_days == old @notice_days
+  }
+  claim every method except [link] { identical(@schedule.gaps, old @schedule.gaps) }
+  claim every method except [adjourn] {
+    every id: HearingId {
+      if (old self).hearing(id) is some(before) { @hearing(id) == before }
+    }
+  }
+
+  // Only a delivery can change what a party knows, so nothing else creates or cancels a notice.
+  claim every method except [adjourn, resend] { deliver never called }
+  claim every method except [join, adjourn, resend] {
+    identical(@parties.known_dates, old @parties.known_dates)
+  }
+
 // Runs `work`, inside which a Court can keep and call notifiers. The Court can't outlast it.
 pub fn session<R: Owned, E>(work: scope fn() -> R fails E) -> R fails E { runs.keeping(work) }
 
 // `notice_days` is the statutory minimum from the day that a notice is sent to its hearing.
 pub fn Court.new(take calendar: Calendar, notice_days: Days) -> Court {
+  claim identical(result.calendar, calendar) and result.notice_days == notice_days
+
   Court { calendar, notice_days }
 }
 
 // Records a hearing as it's listed now. Its date doesn't have to be a court day.
 pub fn Court.add_hearing(edit self, take title: Text, date: Date) -> HearingId {
+  claim (old self).hearing(result) is none and @hearing(result) == Hearing { title, date }
+
   @schedule.add(Hearing { title, date })
 }
 
@@ -64,6 +85,23 @@ pub fn Court.link(edit self, predecessor: HearingId, dependent: HearingId, gap: 
     fails Refusal {
   claim if succeeds {
     @schedule.gaps.get(predecessor, dependent) is some(kept) and kept >= gap
+  }
+
+  // It's only refused if it has to be, and it adds no more than was asked for.
+  claim succeeds
+    == (predecessor != dependent
+      and @hearing(predecessor) is some(first)
+      and @hearing(dependent) is some(second)
+      and days_between(first.date, second.date) >= gap)
+  claim every first: HearingId {
+    every second: HearingId {
+      if succeeds and first == predecessor and second == dependent {
+        @schedule.gaps.get(first, second)
+          == max(gap, (old @schedule).gaps.get(first, second) else 0)
+      } else {
+        @schedule.gaps.get(first, second) == (old @schedule).gaps.get(first, second)
+      }
+    }
   }
 
   @schedule.link(predecessor, dependent, gap)
@@ -82,6 +120,21 @@ pub fn Court.set_notifier(edit self, party: PartyId, take notifier: Notifier) fa
 // Makes `party` a party to `hearing`. They're taken to know its present date.
 pub fn Court.join(edit self, party: PartyId, hearing: HearingId) fails Refusal {
   claim if succeeds { @parties.known_dates.has(hearing, party) }
+  claim succeeds == (@parties.by_id.has(party) and @hearing(hearing) is not none)
+
+  // A newcomer is owed nothing, and nobody else's notices change, nor theirs if they join again.
+  claim every id: HearingId {
+    every other: PartyId {
+      if succeeds
+          and id == hearing
+          and other == party
+          and (old self).known_date(id, other) is none {
+        @known_date(id, other) == @hearing(id)?.date
+      } else {
+        @known_date(id, other) == (old self).known_date(id, other)
+      }
+    }
+  }
 
   if not @parties.by_id.has(party) { fail :unknown_party }
   listed = @schedule.hearings.get(hearing) else fail :unknown_hearing
@@ -120,8 +173,6 @@ pub fn Court.adjourn(edit self, hearing: HearingId, new_date: Date, today: Date)
   }
 
   claim if succeeds { lists_changes(moves_in(result), old @schedule, @schedule) }
-  claim identical(@schedule.gaps, old @schedule.gaps)
-  claim identical(@calendar, old @calendar) and @notice_days == old @notice_days
 
   // No hearing is lost, and one that moves goes to a later court day that leaves time for notice.
   claim every id: HearingId {
@@ -233,6 +284,11 @@ fn list_moves(schedule: Schedule, new_dates: NewDates) -> List<Move> {
 
   moves.sort_by(move => move.new_date)
   moves
+}
+
+// The last date that `party` was given for `hearing`, or none if they aren't a party to it.
+pub spec fn Court.known_date(self, hearing: HearingId, party: PartyId) -> Date? {
+  @parties.known_dates.get(hearing, party)
 }
 
 spec fn Court.date_refusal(self, hearing: HearingId, new_date: Date, today: Date) -> Refusal? {
