@@ -55,7 +55,9 @@ pub unique type Court {
     }
   }
 
-  // Only a delivery can change what a party knows, so nothing else creates or cancels a notice.
+  // What a party knows changes with each delivery and at no other time, so a notice stays owed
+  // until it's delivered, and no longer.
+  claim every method except [join] { records_deliveries(old self, self) }
   claim every method except [adjourn, resend] { deliver never called }
   claim every method except [join, adjourn, resend] {
     identical(@parties.known_dates, old @parties.known_dates)
@@ -198,7 +200,10 @@ pub fn Court.adjourn(edit self, hearing: HearingId, new_date: Date, today: Date)
   }
 
   // A notice leaves the statutory days, and none is delivered twice.
-  claim before deliver(_, notice) { days_between(today, notice.new_date) >= old @notice_days }
+  claim before deliver(_, notice) {
+    notice.issued_on == today and days_between(today, notice.new_date) >= old @notice_days
+  }
+
   claim before deliver(_, notice) {
     every deliver(_, earlier) returned _ { not earlier.is_for(notice.hearing, notice.party) }
   }
@@ -247,9 +252,16 @@ pub fn Court.resend(edit self, today: Date) -> List<Unsent> uses tasks {
   claim identical(@schedule, old @schedule)
   claim before deliver(_, notice) {
     is_owed(old @parties.known_dates, old @schedule.hearings, notice)
+      and notice.issued_on == today
       and days_between(today, notice.new_date) >= old @notice_days
   }
 
+  claim before deliver(_, notice) {
+    every deliver(_, earlier) returned _ { not earlier.is_for(notice.hearing, notice.party) }
+  }
+
+  // Whatever is still owed is returned, and was either too late or tried without success.
+  claim every entry in result { is_excused(entry.notice, today, @notice_days) }
   claim every id: HearingId {
     every party: PartyId {
       is_told_or_reported(@parties.known_dates, @schedule.hearings, result, id, party)
@@ -289,6 +301,21 @@ fn list_moves(schedule: Schedule, new_dates: NewDates) -> List<Move> {
 // The last date that `party` was given for `hearing`, or none if they aren't a party to it.
 pub spec fn Court.known_date(self, hearing: HearingId, party: PartyId) -> Date? {
   @parties.known_dates.get(hearing, party)
+}
+
+spec fn records_deliveries(before: Court, after: Court) -> Bool {
+  (every deliver(_, notice) returned _ {
+    before.known_date(notice.hearing, notice.party) == notice.old_date
+      and after.known_date(notice.hearing, notice.party) == notice.new_date
+      and after.hearing(notice.hearing)?.date == notice.new_date
+      and days_between(notice.old_date, notice.new_date) > 0
+  })
+    and every id: HearingId {
+      every party: PartyId {
+        after.known_date(id, party) == before.known_date(id, party)
+          or any deliver(_, notice) returned _ { notice.is_for(id, party) }
+      }
+    }
 }
 
 spec fn Court.date_refusal(self, hearing: HearingId, new_date: Date, today: Date) -> Refusal? {
