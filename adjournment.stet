@@ -6,7 +6,10 @@ must only panic explicitly
 
 import ./calendar
 import ./cascade { Adjournment }
-import ./notices { Parties, deliver, is_excused, is_never_ahead, is_owed, is_told_or_reported }
+import ./notices {
+  Parties, has_true_names, is_excused, is_never_ahead, is_owed, is_told_or_reported,
+}
+import ./recipient { deliver }
 import ./schedule { NewDates, Schedule, date_of }
 
 import runs
@@ -19,7 +22,7 @@ pub type Hearing = schedule.Hearing
 pub type HearingId = schedule.HearingId
 pub type Move = cascade.Move
 pub type Refusal = schedule.Refusal
-pub type Party = notices.Party
+pub type Party = recipient.Party
 pub type PartyId = notices.PartyId
 pub type Notifier = notices.Notifier
 pub type Notice = notices.Notice
@@ -61,6 +64,12 @@ pub unique type Court {
   claim every method except [adjourn, resend] { deliver never called }
   claim every method except [join, adjourn, resend] {
     identical(@parties.known_dates, old @parties.known_dates)
+  }
+
+  claim every method {
+    before deliver(_, notice) {
+      has_true_names(notice, old @schedule.hearings, old @parties.by_id)
+    }
   }
 
 // Runs `work`, inside which a Court can keep and call notifiers. The Court can't outlast it.
@@ -180,6 +189,7 @@ pub fn Court.adjourn(edit self, hearing: HearingId, new_date: Date, today: Date)
   claim every id: HearingId {
     if (old self).hearing(id) is some(before) {
       @hearing(id) is some(after)
+        and after.title == before.title
         and (after.date == before.date
           or (days_between(before.date, after.date) > 0
             and @calendar.is_court_day(after.date)

@@ -3,6 +3,7 @@
 // There is no queue of notices. One is owed for as long as the date that a party knows isn't the
 // hearing's date, so it can't be lost, sent twice or sent with a date that has since changed.
 import ./calendar { Days }
+import ./recipient { Party, deliver }
 import ./schedule { Hearing, HearingId }
 
 import idmap { Id, IdMap, ManyToMany }
@@ -13,7 +14,6 @@ pub type Notifier = later fn(Notice) fails Undelivered
 
 pub data Undelivered { reason: Text }
 
-pub type Party { name: Text, notifier: Notifier }
 pub type PartyId = Id<Party>
 
 // `old_date` is the last date that this party was given.
@@ -59,13 +59,13 @@ pub type Parties {
 pub fn Parties.new() -> Parties { Parties {} }
 
 pub fn Parties.add(edit self, take name: Text, take notifier: Notifier) -> PartyId {
-  @by_id.add(Party { name, notifier })
+  @by_id.add(Party.new(name, notifier))
 }
 
 pub fn Parties.set_notifier(edit self, party: PartyId, take notifier: Notifier) {
   require @by_id.has(party)
 
-  @by_id.at(party).notifier = notifier
+  @by_id.at(party).set_notifier(notifier)
 }
 
 // Joining a hearing again changes nothing, so it can't cancel a notice that's owed.
@@ -128,6 +128,8 @@ pub fn Parties.notify(
     every deliver(_, earlier) returned _ { not earlier.is_for(notice.hearing, notice.party) }
   }
 
+  claim before deliver(_, notice) { has_true_names(notice, hearings, old @by_id) }
+
   claim identical(@by_id, old @by_id)
   claim only_catches_up(old @known_dates, @known_dates, hearings)
   claim are_deliveries_recorded(old @known_dates, @known_dates, hearings, ids)
@@ -182,15 +184,15 @@ pub fn Parties.notify(
   unsent
 }
 
-// This is the only place that calls a notifier, so claims about its calls cover every notice.
-pub fn deliver(parties: IdMap<Party>, notice: Notice) fails Undelivered {
-  proved require parties.has(notice.party)
-
-  parties.at(notice.party).notifier(notice)
-}
-
 pub spec fn Notice.is_for(self, hearing: HearingId, party: PartyId) -> Bool {
   @hearing == hearing and @party == party
+}
+
+pub spec fn has_true_names(notice: Notice, hearings: IdMap<Hearing>, by_id: IdMap<Party>) -> Bool {
+  hearings.get(notice.hearing) is some(listed)
+    and listed.title == notice.title
+    and by_id.get(notice.party) is some(party)
+    and party.name == notice.party_name
 }
 
 // The notice takes its party from the date that they know to the hearing's real one.

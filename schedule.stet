@@ -100,7 +100,10 @@ pub fn Schedule.move_all(edit self, new_dates: NewDates) {
     if @hearings.has(id) { @hearings.at(id).date == date_of(old self, new_dates, id) }
   }
 
+  claim every id: HearingId { @hearings.get(id)?.title == (old @hearings).get(id)?.title }
+
   for moved, date in new_dates {
+    invariant every id: HearingId { @hearings.get(id)?.title == (old @hearings).get(id)?.title }
     invariant every id: HearingId { @hearings.has(id) == (old @hearings).has(id) }
     invariant every id: HearingId {
       if @hearings.has(id) {
