@@ -66,9 +66,12 @@ pub unique type Court {
     identical(@parties.known_dates, old @parties.known_dates)
   }
 
+  // A notice has the right names, and takes its party from the date that they know to a later one.
   claim every method {
     before deliver(_, notice) {
       has_true_names(notice, old @schedule.hearings, old @parties.by_id)
+        and (old self).known_date(notice.hearing, notice.party) == notice.old_date
+        and days_between(notice.old_date, notice.new_date) > 0
     }
   }
 

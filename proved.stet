@@ -1,0 +1,46 @@
+// Laws about many calls on one Court. This file is only here for its proofs, and the package's
+// users can't import it.
+import ./adjournment { Court, Days, HearingId, Notifier, PartyId }
+import ./recipient { deliver }
+
+import time { Date, days_between }
+
+// Each call has its own `today`, so the law holds even if the listing system's clock goes back.
+pub type Call =
+  | add_hearing(title: Text, date: Date)
+  | link(predecessor: HearingId, dependent: HearingId, gap: Days)
+  | add_party(name: Text, notifier: Notifier)
+  | set_notifier(party: PartyId, notifier: Notifier)
+  | join(party: PartyId, hearing: HearingId)
+  | adjourn(hearing: HearingId, new_date: Date, today: Date)
+  | resend(today: Date)
+
+// Whatever a listing system does, and whichever notifiers fail, each notice gives a later date than
+// any that its party has had for that hearing. So none is repeated, and none arrives out of date.
+pub fn make_calls(edit court: Court, calls: [Call]) {
+  claim before deliver(_, notice) {
+    every deliver(_, earlier) returned _ {
+      not earlier.is_for(notice.hearing, notice.party)
+        or days_between(earlier.new_date, notice.new_date) > 0
+    }
+  }
+
+  for call in calls {
+    invariant every deliver(_, notice) returned _ {
+      court.known_date(notice.hearing, notice.party) is some(known_date)
+        and days_between(notice.new_date, known_date) >= 0
+    }
+
+    match call {
+      :add_hearing(title, date) => _ = court.add_hearing(title, date)
+      :link(predecessor, dependent, gap) => court.link(predecessor, dependent, gap) catch _ {}
+      :add_party(name, notifier) => _ = court.add_party(name, notifier)
+      :set_notifier(party, notifier) => court.set_notifier(party, notifier) catch _ {}
+      :join(party, hearing) => court.join(party, hearing) catch _ {}
+      :adjourn(hearing, new_date, today) => _ = court.adjourn(hearing, new_date, today) catch _ {
+        continue
+      }
+      :resend(today) => _ = court.resend(today)
+    }
+  }
+}
