@@ -158,6 +158,8 @@ pub fn Court.join(edit self, party: PartyId, hearing: HearingId) fails Refusal {
 // Returns the moves that `adjourn` would make, in order of their new dates, and changes nothing.
 pub fn Court.preview(self, hearing: HearingId, new_date: Date, today: Date) -> List<Move>
     fails Refusal {
+  claim terminates
+
   // A refusal gives the first rule that the clerk's date breaks.
   claim if @date_refusal(hearing, new_date, today) is some(reason) {
     fails refusal and refusal == reason

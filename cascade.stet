@@ -21,6 +21,7 @@ type Cascade { new_dates: NewDates = Map(), waiting: Heap<Move> = Heap() }
 
 // Checks the clerk's date, and returns the new dates that follow from it.
 pub fn Adjournment.plan(self, today: Date, notice_days: Days) -> NewDates {
+  claim terminates
   claim if succeeds { @allows(result) }
 
   // Only the clerk's date is tested for notice, since no dependent comes before it.
@@ -61,6 +62,7 @@ fn reflow(adjournment: Adjournment) -> NewDates {
   while cascade.waiting.pop(settles_first) is some(move) {
     invariant adjournment.forces(cascade.new_dates)
     invariant every id: HearingId { cascade.is_in_hand(adjournment.schedule, id) }
+    decreases cascade.work_left(adjournment.schedule)
 
     // A move is out of date if another predecessor has pushed its hearing further since.
     if cascade.new_dates.get(move.hearing) == move.new_date {
@@ -75,6 +77,7 @@ fn Cascade.push_dependents(edit self, adjournment: Adjournment, move: Move) {
   proved require adjournment.forces(@new_dates) and @new_dates.get(move.hearing) == move.new_date
   claim if succeeds { adjournment.forces(@new_dates) }
   claim succeeds or fails :no_court_day(_)
+  claim @work_left(adjournment.schedule) <= (old self).work_left(adjournment.schedule)
   claim if fails {
     every other: NewDates { not adjournment.allows(other) }
   }
@@ -91,6 +94,7 @@ fn Cascade.push_dependents(edit self, adjournment: Adjournment, move: Move) {
   dependents = schedule.gaps.rights_of(move.hearing)
   for at, dependent in dependents {
     invariant adjournment.forces(@new_dates) and @new_dates.get(move.hearing) == move.new_date
+    invariant @work_left(schedule) <= (old self).work_left(schedule)
     invariant every done in dependents[..at] {
       is_gap_kept(schedule, @new_dates, move.hearing, done)
     }
@@ -116,11 +120,13 @@ fn Cascade.postpone(edit self, schedule: Schedule, hearing: HearingId, new_date:
   proved require schedule.hearings.has(hearing)
   proved require days_between(date_of(schedule, @new_dates, hearing), new_date) > 0
   claim is_updated(old @new_dates, @new_dates, hearing, new_date)
+  claim @work_left(schedule) <= (old self).work_left(schedule)
   claim every id: HearingId {
     if id == hearing or (old self).is_in_hand(schedule, id) { @is_in_hand(schedule, id) }
   }
 
   @new_dates[hearing] = new_date
+  proof move_uses_up_days(schedule, old @new_dates, @new_dates, hearing, new_date)
   old_date = schedule.hearings.at(hearing).date
   @waiting.push(Move { hearing, old_date, new_date }, settles_first)
 }

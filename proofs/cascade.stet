@@ -1,4 +1,4 @@
-// Why the cascade keeps every gap, and moves nothing further than it has to.
+// Why the cascade keeps every gap, moves nothing further than it has to, and ends.
 part of cascade
 
 // Either this hearing's dependents follow it by their gaps, or they're still to be looked at.
@@ -97,4 +97,46 @@ proof fn push_is_forced(
   prove every other: NewDates {
     if adjournment.allows(other) { is_no_later(after, other) }
   }
+}
+
+// Each move that's queued uses up at least one of the days left, so this never grows.
+spec fn Cascade.work_left(self, schedule: Schedule) -> Int {
+  days_left(schedule, @new_dates) + @waiting.items().size
+}
+
+// How far all the hearings could still be put off, before dates run out.
+spec fn days_left(schedule: Schedule, new_dates: NewDates) -> Int {
+  opaque
+
+  claim result >= 0
+
+  schedule.hearings.ids().sum(id => days_left_for(schedule, new_dates, id))
+}
+
+spec fn days_left_for(schedule: Schedule, new_dates: NewDates, id: HearingId) -> Int {
+  claim result >= 0
+
+  if not schedule.hearings.has(id) { return 0 }
+  days_between(date_of(schedule, new_dates, id), Date { year: 9999, month: 12, day: 31 })
+}
+
+proof fn move_uses_up_days(
+  schedule: Schedule,
+  before: NewDates,
+  after: NewDates,
+  hearing: HearingId,
+  new_date: Date,
+) {
+  require schedule.hearings.has(hearing) and is_updated(before, after, hearing, new_date)
+  require days_between(date_of(schedule, before, hearing), new_date) > 0
+  claim days_left(schedule, after) < days_left(schedule, before)
+
+  ids = schedule.hearings.ids()
+  at = ids.find(hearing) else return
+  sum_differs_at(
+    ids,
+    at,
+    id => days_left_for(schedule, before, id),
+    id => days_left_for(schedule, after, id),
+  )
 }
