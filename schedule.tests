@@ -30,3 +30,27 @@ test "the longest of several gaps is kept" {
   for gap in [2, 5, 3] { schedule.link(verdict, sentencing, gap) }
   expect schedule.gaps.get(verdict, sentencing) == 5
 }
+
+test "each refusal tells the clerk why" {
+  (refusal, message) = each(
+    (Refusal.unknown_hearing, "the court has no such hearing"),
+    (Refusal.unknown_party, "the court has no such party"),
+    (Refusal.follows_itself, "a hearing can't follow itself"),
+    (
+      Refusal.gap_not_kept(days_apart: 7, gap: 8),
+      "the gap in days has to be at least 8, and the listed dates make it 7",
+    ),
+    (
+      Refusal.not_later(march(8)),
+      "the new date has to be after 2027-03-08, when the hearing is listed now",
+    ),
+    (Refusal.not_a_court_day, "the court doesn't sit on that day"),
+    (Refusal.too_little_notice(1), "the parties need 1 day of notice"),
+    (
+      Refusal.no_court_day(Hearing { title: "Costs", date: march(8) }),
+      "the calendar has no court day late enough for Costs",
+    ),
+  )
+
+  expect "{refusal}" == message
+}
