@@ -18,11 +18,12 @@
 
 ## Other rules
 - The clerk's date is never rolled forward to a court day. It's refused, and so is the date that the hearing already has.
+- If the clerk's date breaks several rules, the refusal gives the first of these: it isn't later, it isn't a court day, it leaves too little notice.
 - A link is refused if the listed dates don't keep its gap, or if it joins a hearing to itself. Linking the same two again keeps the longer gap.
 - A gap may be 0, which allows the same day. Hearings that are linked both ways with no gap move together.
 - A hearing can be recorded on any date, even a holiday, and stays there until something moves it. One whose date has passed can still be adjourned or pushed back.
 - A court day holds any number of hearings, and a party's clashes aren't looked for.
-- Moves are listed, and their notices sent, in order of their new dates.
+- Moves are listed, and their notices sent, in order of their new dates. `resend` keeps that order too.
 - A party who joins a hearing is taken to know its date, and isn't sent a notice. Joining again changes nothing.
 - If a hearing moves again while a notice is owed, that party gets one notice, from the last date that they were given to the latest.
 - `adjourn` only sends and reports notices for the hearings that it moved. Older ones wait for `resend`.

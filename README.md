@@ -59,14 +59,35 @@ Call `resend` to try those again. Once a notice would leave less than the statut
 A Court is only kept in memory, for one session. Save the moves and any unsent notices in your own records. Use an id only with the Court that made it.
 
 ## What's proved
-- A hearing that moves lands on a sitting day that isn't a holiday, later than its old date, and at least the notice days after `today`. The adjourned hearing lands on the clerk's date.
-- Every linked hearing follows its predecessor by at least the gap, at all times.
-- An adjournment is only refused if no dates could keep those rules, and no hearing is put off for longer than they force. A refusal changes nothing and sends nothing.
+Dates:
+- A hearing that moves lands on a sitting day that isn't a holiday, later than its old date, and at least the notice days after `today`. The adjourned hearing lands on the clerk's date. No call but `adjourn` moves a hearing.
+- Every linked hearing follows its predecessor by at least the gap, at all times. No link is dropped or shortened, and `link` accepts any two different hearings whose dates keep the gap.
+- An adjournment is only refused if no dates could keep those rules, and no hearing is put off for longer than they force. A refusal changes nothing and sends nothing, and if the clerk's date is at fault, it gives the right reason.
+- `adjourn` returns the same moves as `preview`, or the same refusal. The moves list each hearing whose date changed and no other, once, with its true dates, in order of the new ones.
+- Working out the moves always comes to an end.
+
+Notices:
 - When `adjourn` returns, each party to each hearing that moved has had exactly one notice of its new date, or is in `unsent` because their notifier failed or it was too late. Nobody else has had one.
-- Neither `adjourn` nor `resend` sends a notice with less than the notice days to go. `resend` only sends what's owed, and returns every notice that's still owed afterward.
-- Every id that the package stores finds its hearing or party.
+- Only `adjourn` and `resend` send notices, and never with less than the notice days to go. A notice has its hearing's title and date, its party's name, and the last date that they were given.
+- A notice stays owed until it's delivered, and no longer. `resend` only sends what's owed, tries all of it that's in time, and returns every notice that's still owed afterward.
+- Over any series of calls, no notice is delivered twice, and each gives a later date than any that its party has had for that hearing (proved.stet).
+- A party who joins a hearing is taken to know its present date, so they're owed nothing for earlier moves. Joining again changes nothing.
+
+Every id that the package stores finds its hearing or party.
+
+## Where the proofs stop
+- A notice counts as delivered if its notifier returns without failing. They say nothing of what a notifier really does, or whether it ever returns. A panic in one isn't caught, and that call may have moved hearings and told only some of their parties.
+- They take `today` on trust, and can't tell if an id came from another Court.
+- They rely on Stet's own claims about dates, lists and `idmap`.
 
 ## What's only tested
-These are tested by examples, and against a slow model over generated courts: the lists of moves that `preview` and `adjourn` return, the names in a notice, that it goes through its own party's notifier, that `resend` tries every notice that's in time, and that the cascade ends. test/large.stet times large cascades, and moving 100,000 hearings takes about 0.1 s.
+tests/model.tests compares a Court with a slow model, over generated calendars and series of calls. It covers the rules above, and these, which aren't proved:
+- A notice goes through its own party's latest notifier, and has the name that `add_party` was given.
+- Notices go out in order of their new dates, and a notifier that fails isn't tried again for that notice in the same call.
+- `unsent` lists nothing extra and nothing twice, with the right details and reason for each notice.
+- `link` gives the right reason for a refusal, and `:no_court_day` names a hearing that has none.
 
-A gap or a notice period that's negative panics where you pass it in. A panic in a notifier isn't caught.
+Examples test that each `Weekday` is the day that it names, the refusals for unknown ids, and the wording of messages. test/large.stet times large cascades, and moving 100,000 hearings takes about 0.1 s.
+
+## What's checked at run time
+A gap or a notice period that's negative panics where you pass it in.

@@ -47,7 +47,7 @@ pub unique type Court {
   // This is why every move leaves its parties owed a notice.
   claim is_never_ahead(@parties.known_dates, @schedule.hearings)
 
-  // These also bind any method that's added later.
+  // These bind every method that changes a Court, including any that's added later.
   claim every method {
     identical(@calendar, old @calendar) and @notice_days == old @notice_days
   }
