@@ -1,7 +1,8 @@
 import ./dates { last_date, march }
-import ./post { FakePost, Post, post_to }
+import ./post { FakePost, Post, panic_reason, post_to }
 
 import idmap { Id }
+import sim
 
 with Post = FakePost {}
 
@@ -116,6 +117,25 @@ test "a notifier that fails is reported, and doesn't stop the others" {
     unsent = unsent_in(trial.court.adjourn(trial.verdict, march(22), today: march(8)))
     expect unsent.map(it => it.notice.title) == ["Verdict", "Sentencing"]
     expect unsent.all(it => it.obstacle == :undelivered("chambers is down"))
+    expect trial.has_dates(march(22), march(30))
+  })
+
+  expect letters() == ["office: Sentencing has moved from 2027-03-15 to 2027-03-30"]
+}
+
+test "a notifier that panics is reported, and doesn't stop the others" {
+  sim.allow_panics(2)
+  session(() => {
+    var trial = Trial.new()
+
+    // It takes for granted that every party has a surname.
+    trial.court.set_notifier(trial.defence, notice => {
+      post_to(notice.party_name.words().list()[1], notice)
+    })
+
+    unsent = unsent_in(trial.court.adjourn(trial.verdict, march(22), today: march(8)))
+    expect unsent.map(it => it.notice.title) == ["Verdict", "Sentencing"]
+    expect unsent.all(it => it.obstacle == :undelivered(panic_reason))
     expect trial.has_dates(march(22), march(30))
   })
 

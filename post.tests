@@ -18,3 +18,6 @@ pub FakePost is Post {
 pub fn post_to(address: Str, notice: Notice) {
   if not Post.send(address, notice) { fail Undelivered { reason: "{address} is down" } }
 }
+
+// What the clerk is told when a notifier panics.
+pub const panic_reason = "the notifier didn't finish, because the work panicked"
