@@ -2,21 +2,30 @@
 import ./notices { Notice, PartyId, Undelivered }
 
 pub port Post {
-  send(address: Str, notice: Notice) -> Bool
+  send(address: Str, notice: Notice) -> accepted | down | garbled
 }
 
-pub shared type FakePost { pub down: Set<Text> = Set(), pub sent: List<(Text, Notice)> = [] }
+pub shared type FakePost {
+  pub down: Set<Text> = Set(),
+  pub garbled: Set<Text> = Set(),
+  pub sent: List<(Text, Notice)> = [],
+}
 
 pub FakePost is Post {
-  fn send(edit self, address: Str, notice: Notice) -> Bool {
-    if @down.has(address) { return false }
+  fn send(edit self, address: Str, notice: Notice) -> Post.send {
+    if @down.has(address) { return :down }
+    if @garbled.has(address) { return :garbled }
     @sent.push((address, notice))
-    true
+    :accepted
   }
 }
 
 pub fn post_to(address: Str, notice: Notice) {
-  if not Post.send(address, notice) { fail Undelivered { reason: "{address} is down" } }
+  match Post.send(address, notice) {
+    :accepted => {}
+    :down => fail Undelivered { reason: "{address} is down" }
+    :garbled => panic("this notifier has a bug, and can't handle a garbled reply")
+  }
 }
 
 // What the clerk is told when a notifier panics.

@@ -1,10 +1,11 @@
 // Compares a Court with a slow model that's written from the spec, and counts days as Ints.
 import ../dates { last_date, march }
-import ../post { FakePost, Post, post_to }
+import ../post { FakePost, Post, panic_reason, post_to }
 
 import adjournment {
   Calendar, Court, Hearing, HearingId, Notice, Obstacle, PartyId, Refusal, Unsent, Weekday, session,
 }
+import sim
 import time { Date, days_between }
 
 with Post = FakePost {}
@@ -41,6 +42,7 @@ type Step =
   | resend
   | wait(FewDays)
   | toggle_post(PartyNumber)
+  | toggle_panic(PartyNumber)
   | add_hearing(Day)
   | link(HearingNumber, HearingNumber, gap: FewDays)
   | add_party
@@ -58,6 +60,7 @@ type Model {
   hearings_and_parties: Set<(Int, Int)> = Set(),
   today: Int = 0,
   down: Set<Text> = Set(),
+  garbled: Set<Text> = Set(),
   owed: List<Letter> = [],
   attempts: Int = 0,
 
@@ -151,6 +154,7 @@ fn Model.obstacle(self, letter: Letter) -> Obstacle? {
   (_, party, _, new_day) = letter
   if new_day - @today < @setup.notice_days { return :too_late }
   if @down.has(@addresses[party]) { return :undelivered("{@addresses[party]} is down") }
+  if @garbled.has(@addresses[party]) { return :undelivered(panic_reason) }
   none
 }
 
@@ -248,6 +252,13 @@ fn Pair.toggle_post(edit self, party: Int) {
   Post.down = @model.down
 }
 
+// A notifier panics while the replies from its address are garbled.
+fn Pair.toggle_panic(edit self, party: Int) {
+  address = @model.addresses[party]
+  if not @model.garbled.swap_remove(address) { @model.garbled.add(address) }
+  Post.garbled = @model.garbled
+}
+
 fn Pair.adjourn(edit self, hearing: Int, day: Int) {
   id = @hearings[hearing]
   date = @model.setup.date(day)
@@ -308,6 +319,7 @@ fn Pair.take_step(edit self, step: Step) {
     :resend => @resend()
     :wait(days) => @model.today = @model.setup.at_most_last(@model.today + days)
     :toggle_post(party) => @toggle_post(party % party_count)
+    :toggle_panic(party) => @toggle_panic(party % party_count)
     :add_hearing(day) => @add_hearing(day)
     :link(first, second, gap) =>
       @link(Link { predecessor: first % hearing_count, dependent: second % hearing_count, gap })
@@ -338,6 +350,8 @@ fn compare(setup: Setup, steps: List<Step>) {
   session(() => {
     var pair = Pair.new(setup)
     for step in steps + [Step.resend] {
+      // A step may call the notifier of each party to each hearing.
+      sim.allow_panics(pair.model.hearings_and_parties.size)
       sent_before = Post.sent.size
       pair.take_step(step)
       pair.expect_agreement()
