@@ -2,7 +2,7 @@
 
 A Stet package for court listing systems. When a hearing is adjourned, it moves the hearings that depend on it onto court days, and sends each affected party notice of every date that changed.
 
-Add it to a program with `stet add DIR court/adjournment`, where DIR is this folder.
+Add it to a program with `stet add DIR court/adjournment`, where DIR is this folder. Then write `may use tasks` below its entry in your package.stet, since it runs each notifier in a task of its own.
 
 ```stet
 import court/adjournment { Calendar, Court }
@@ -52,7 +52,7 @@ demo/main.stet also shows a refused date and a notifier that fails.
 `adjourn` fails with a `Refusal` if the new date isn't later than the old one, isn't a court day or leaves too little notice, or if a dependent hearing has no court day left. Gaps and notice are counted in calendar days. `today` has to be the day on which the notifiers send.
 
 ## Notifiers
-A notifier is a closure that's given a `Notice`. It may use files, the network or your own ports. If it can't send the notice, it fails with `Undelivered { reason }`. The hearings stay moved, the other parties are still told, and `adjourn` returns `:some_unsent`.
+A notifier is a closure that's given a `Notice`. It may use files, the network or your own ports. If it can't send the notice, it fails with `Undelivered { reason }`. The hearings stay moved, the other parties are still told, and `adjourn` returns `:some_unsent`. A notifier that panics is treated the same way, and the panic is logged.
 
 Call `resend` to try those again. Once a notice would leave less than the statutory days, it's reported as `:too_late` and isn't sent, and the clerk has to adjourn that hearing again. If a notifier fails after its message has gone out, `resend` repeats it, so one that can't be sure should drop repeats of the same party, hearing and new date.
 
@@ -76,13 +76,14 @@ Notices:
 Every id that the package stores finds its hearing or party.
 
 ## Where the proofs stop
-- A notice counts as delivered if its notifier returns without failing. They say nothing of what a notifier really does, or whether it ever returns. A panic in one isn't caught, and that call may have moved hearings and told only some of their parties.
+- A notice counts as delivered if its notifier returns without failing. They say nothing of what a notifier really does, or whether it ever returns.
 - They take `today` on trust, and can't tell if an id came from another Court.
 - They rely on Stet's own claims about dates, lists and `idmap`.
 
 ## What's only tested
 tests/model.tests compares a Court with a slow model, over generated calendars and series of calls. It covers the rules above, and these, which aren't proved:
 - A notice goes through its own party's latest notifier, and has the name that `add_party` was given.
+- A notifier that panics counts as one that failed.
 - Notices go out in order of their new dates, and a notifier that fails isn't tried again for that notice in the same call.
 - `unsent` lists nothing extra and nothing twice, with the right details and reason for each notice.
 - `link` gives the right reason for a refusal, and `:no_court_day` names a hearing that has none.

@@ -3,6 +3,7 @@ import ./post { FakePost, Post, panic_reason, post_to }
 
 import idmap { Id }
 import sim
+import tasks
 
 with Post = FakePost {}
 
@@ -140,6 +141,31 @@ test "a notifier that panics is reported, and doesn't stop the others" {
   })
 
   expect letters() == ["office: Sentencing has moved from 2027-03-15 to 2027-03-30"]
+}
+
+test "no notice is lost or repeated if the caller is canceled while a notifier waits" {
+  session(() => {
+    var trial = Trial.new()
+    trial.court.set_notifier(trial.defence, notice => {
+      if tasks.sleep(10s) is not :woke { fail Undelivered { reason: "it was canceled" } }
+      post_to("chambers", notice)
+    })
+
+    outcome = tasks.cancel_when(
+      () => trial.court.adjourn(trial.verdict, march(22), today: march(8)),
+      () => { _ = tasks.sleep(1s) },
+    )
+
+    expect unsent_in(outcome).map(it => it.notice.title) == ["Verdict", "Sentencing"]
+    expect letters() == ["office: Sentencing has moved from 2027-03-15 to 2027-03-30"]
+    expect trial.court.resend(today: march(8)).is_empty()
+  })
+
+  expect letters() == [
+    "office: Sentencing has moved from 2027-03-15 to 2027-03-30",
+    "chambers: Verdict has moved from 2027-03-08 to 2027-03-22",
+    "chambers: Sentencing has moved from 2027-03-15 to 2027-03-30",
+  ]
 }
 
 // Adjourns the verdict to the 22nd while the defence can't be reached, and then mends the post.

@@ -9,7 +9,7 @@ import ./schedule { Hearing, HearingId }
 import idmap { Id, IdMap, ManyToMany }
 import time { Date, days_between }
 
-// Sends one notice, such as by letter or by email. If it fails, the notice counts as not sent.
+// Sends one notice, such as by letter or by email. If it fails or panics, that counts as not sent.
 pub type Notifier = later fn(Notice) fails Undelivered
 
 pub data Undelivered { reason: Text }

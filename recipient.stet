@@ -3,6 +3,7 @@
 import ./notices { Notice, Notifier, Undelivered }
 
 import idmap { IdMap }
+import tasks
 
 pub type Party { pub readonly name: Text, notifier: Notifier }
 
@@ -10,8 +11,12 @@ pub fn Party.new(take name: Text, take notifier: Notifier) -> Party { Party { na
 
 pub fn Party.set_notifier(edit self, take notifier: Notifier) { @notifier = notifier }
 
+// A notifier's panic counts as a failure, or it would leave an adjournment half announced.
 pub fn deliver(parties: IdMap<Party>, notice: Notice) fails Undelivered {
   proved require parties.has(notice.party)
 
-  parties.at(notice.party).notifier(notice)
+  party = parties.at(notice.party)
+  tasks.isolated(() => party.notifier(notice)) catch tasks.StopReport(report) {
+    fail Undelivered { reason: "the notifier didn't finish, because {report.reason}" }
+  }
 }
