@@ -67,9 +67,10 @@ Dates:
 - Working out the moves always comes to an end.
 
 Notices:
-- When `adjourn` returns, each party to each hearing that moved has had exactly one notice of its new date, or is in `unsent` because their notifier failed or it was too late. Nobody else has had one.
+- When `adjourn` returns, each party to each hearing that moved has had exactly one notice of its new date, or is in `unsent` because their notifier failed. Nobody else has had one.
 - Only `adjourn` and `resend` send notices, and never with less than the notice days to go. A notice has its hearing's title and date, its party's name, and the last date that they were given.
 - A notice stays owed until it's delivered, and no longer. `resend` only sends what's owed, tries all of it that's in time, and returns every notice that's still owed afterward.
+- Each entry in `unsent` has the true dates of a notice that was owed, and a true reason why it wasn't sent.
 - Over any series of calls, no notice is delivered twice, and each gives a later date than any that its party has had for that hearing (proved.stet).
 - A party who joins a hearing is taken to know its present date, so they're owed nothing for earlier moves. Joining again changes nothing.
 
@@ -85,7 +86,7 @@ tests/model.tests compares a Court with a slow model, over generated calendars a
 - A notice goes through its own party's latest notifier, and has the name that `add_party` was given.
 - A notifier that panics counts as one that failed.
 - Notices go out in order of their new dates, and a notifier that fails isn't tried again for that notice in the same call.
-- `unsent` lists nothing extra and nothing twice, with the right details and reason for each notice.
+- `unsent` lists nothing twice and nothing that was delivered, and a notice that's too late has the right names.
 - `link` gives the right reason for a refusal, and `:no_court_day` names a hearing that has none.
 
 Examples test that each `Weekday` is the day that it names, the refusals for unknown ids, and the wording of messages. test/large.stet times large cascades, and moving 100,000 hearings takes about 0.1 s.

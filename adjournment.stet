@@ -243,8 +243,13 @@ pub fn Court.adjourn(edit self, hearing: HearingId, new_date: Date, today: Date)
     }
   }
 
+  // It only reports a notice that was owed and whose notifier failed. None is ever too late.
   claim if succeeds and result is :some_unsent(_, unsent) {
-    every entry in unsent { is_excused(entry.notice, today, @notice_days) }
+    not unsent.is_empty() and every entry in unsent {
+      is_owed(old @parties.known_dates, @schedule.hearings, entry.notice)
+        and is_excused(entry, today, @notice_days)
+        and entry.obstacle is :undelivered(_)
+    }
   }
 
   new_dates = @adjournment(hearing, new_date).plan(today, @notice_days)
@@ -276,7 +281,11 @@ pub fn Court.resend(edit self, today: Date) -> List<Unsent> uses tasks {
   }
 
   // Whatever is still owed is returned, and was either too late or tried without success.
-  claim every entry in result { is_excused(entry.notice, today, @notice_days) }
+  claim every entry in result {
+    is_owed(old @parties.known_dates, @schedule.hearings, entry.notice)
+      and is_excused(entry, today, @notice_days)
+  }
+
   claim every id: HearingId {
     every party: PartyId {
       is_told_or_reported(@parties.known_dates, @schedule.hearings, result, id, party)

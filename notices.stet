@@ -134,14 +134,16 @@ pub fn Parties.notify(
   claim only_catches_up(old @known_dates, @known_dates, hearings)
   claim are_deliveries_recorded(old @known_dates, @known_dates, hearings, ids)
   claim are_told_or_reported(@known_dates, hearings, result, ids)
-  claim every entry in result { is_excused(entry.notice, today, notice_days) }
+  claim are_owed(result, old @known_dates, hearings, ids)
+  claim every entry in result { is_excused(entry, today, notice_days) }
 
   var unsent = List<Unsent>()
   for at, hearing in ids {
     invariant only_catches_up(old @known_dates, @known_dates, hearings)
     invariant are_deliveries_recorded(old @known_dates, @known_dates, hearings, ids)
     invariant are_told_or_reported(@known_dates, hearings, unsent, ids[..at])
-    invariant every entry in unsent { is_excused(entry.notice, today, notice_days) }
+    invariant are_owed(unsent, old @known_dates, hearings, ids)
+    invariant every entry in unsent { is_excused(entry, today, notice_days) }
 
     listed = hearings.at(hearing)
     parties = @known_dates.rights_of(hearing)
@@ -149,7 +151,8 @@ pub fn Parties.notify(
       invariant only_catches_up(old @known_dates, @known_dates, hearings)
       invariant are_deliveries_recorded(old @known_dates, @known_dates, hearings, ids)
       invariant are_told_or_reported(@known_dates, hearings, unsent, ids[..at])
-      invariant every entry in unsent { is_excused(entry.notice, today, notice_days) }
+      invariant are_owed(unsent, old @known_dates, hearings, ids)
+      invariant every entry in unsent { is_excused(entry, today, notice_days) }
       invariant every done in parties[..position] {
         is_told_or_reported(@known_dates, hearings, unsent, hearing, done)
       }
@@ -263,10 +266,27 @@ pub spec fn is_told_or_reported(
     or any entry in unsent { entry.notice.is_for(hearing, party) }
 }
 
-// A notice may only be left unsent if it's too late or its notifier failed.
-pub spec fn is_excused(notice: Notice, today: Date, notice_days: Days) -> Bool {
-  days_between(today, notice.new_date) < notice_days
-    or any deliver(_, tried) failed _ { tried == notice }
+// Each entry is for one of these hearings, and has the true dates of a notice that's owed.
+pub spec fn are_owed(
+  unsent: [Unsent],
+  known_dates: KnownDates,
+  hearings: IdMap<Hearing>,
+  ids: [HearingId],
+) -> Bool {
+  every entry in unsent {
+    ids.has(entry.notice.hearing) and is_owed(known_dates, hearings, entry.notice)
+  }
+}
+
+// A notice may only be left unsent if it's too late or its notifier failed, and the entry says
+// which. This takes the entry's dates on trust, so claim that it's owed too.
+pub spec fn is_excused(entry: Unsent, today: Date, notice_days: Days) -> Bool {
+  match entry.obstacle {
+    :too_late => days_between(today, entry.notice.new_date) < notice_days
+    :undelivered(reason) => any deliver(_, tried) failed problem {
+      tried == entry.notice and problem.reason == reason
+    }
+  }
 }
 
 // Nobody has been given a date after the real one.
