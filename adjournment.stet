@@ -75,6 +75,9 @@ pub unique type Court {
     }
   }
 
+// `every method` leaves out those that only read a Court, which could call a notifier too.
+claim never uses deliver except [Court.adjourn, Court.resend]
+
 // Runs `work`, inside which a Court can keep and call notifiers. The Court can't outlast it.
 pub fn session<R: Owned, E>(work: scope fn() -> R fails E) -> R fails E { runs.keeping(work) }
 
