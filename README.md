@@ -68,13 +68,13 @@ Dates:
 
 Notices:
 - When `adjourn` returns, each party to each hearing that moved has had exactly one notice of its new date, or is in `unsent` because their notifier failed. Nobody else has had one.
-- Only `adjourn` and `resend` send notices, and never with less than the notice days to go. A notice has its hearing's title and date, its party's name, and the last date that they were given.
+- Only `adjourn` and `resend` send notices, and never with less than the notice days to go. A notice has its hearing's title and date, the name that `add_party` was given, and the last date that its party was given.
 - A notice stays owed until it's delivered, and no longer. `resend` only sends what's owed, tries all of it that's in time, and returns every notice that's still owed afterward.
 - Each entry in `unsent` has the true dates of a notice that was owed, and a true reason why it wasn't sent.
 - Over any series of calls, no notice is delivered twice, and each gives a later date than any that its party has had for that hearing (proved.stet).
 - A party who joins a hearing is taken to know its present date, so they're owed nothing for earlier moves. Joining again changes nothing.
 
-Every id that the package stores finds its hearing or party.
+Every id that the package stores finds its hearing or party. No party is dropped or renamed, and `set_notifier` only refuses an unknown one.
 
 ## Where the proofs stop
 - A notice counts as delivered if its notifier returns without failing. They say nothing of what a notifier really does, or whether it ever returns.
@@ -83,7 +83,7 @@ Every id that the package stores finds its hearing or party.
 
 ## What's only tested
 tests/model.tests compares a Court with a slow model, over generated calendars and series of calls. It covers the rules above, and these, which aren't proved:
-- A notice goes through its own party's latest notifier, and has the name that `add_party` was given.
+- A notice goes through its own party's latest notifier.
 - A notifier that panics counts as one that failed.
 - Notices go out in order of their new dates, and a notifier that fails isn't tried again for that notice in the same call.
 - `unsent` lists nothing twice and nothing that was delivered, and a notice that's too late has the right names.

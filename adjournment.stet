@@ -57,6 +57,11 @@ pub unique type Court {
       if (old self).hearing(id) is some(before) { @hearing(id) == before }
     }
   }
+  claim every method {
+    every id: PartyId {
+      if (old self).party_name(id) is some(name) { @party_name(id) == name }
+    }
+  }
 
   // What a party knows changes with each delivery and at no other time, so a notice stays owed
   // until it's delivered, and no longer.
@@ -125,11 +130,15 @@ pub fn Court.link(edit self, predecessor: HearingId, dependent: HearingId, gap: 
 }
 
 pub fn Court.add_party(edit self, take name: Text, take notifier: Notifier) -> PartyId {
+  claim (old self).party_name(result) is none and @party_name(result) == name
+
   @parties.add(name, notifier)
 }
 
 // Notices that are already owed go through the new notifier too, at the next `resend`.
 pub fn Court.set_notifier(edit self, party: PartyId, take notifier: Notifier) fails Refusal {
+  claim succeeds == @parties.by_id.has(party)
+
   if not @parties.by_id.has(party) { fail :unknown_party }
   @parties.set_notifier(party, notifier)
 }
@@ -329,6 +338,8 @@ fn list_moves(schedule: Schedule, new_dates: NewDates) -> List<Move> {
 pub spec fn Court.known_date(self, hearing: HearingId, party: PartyId) -> Date? {
   @parties.known_dates.get(hearing, party)
 }
+
+spec fn Court.party_name(self, party: PartyId) -> Text? { @parties.by_id.get(party)?.name }
 
 spec fn records_deliveries(before: Court, after: Court) -> Bool {
   (every deliver(_, notice) returned _ {
