@@ -2,6 +2,11 @@
 
 ## Open questions about the spec
 - **What if a notifier fails?** The spec wants every party told, and told in time, and a failure can rule out one or the other. The hearings stay moved, since other parties may have been told already. The notice stays owed, and can be sent again while there's still time. After that it's held back, and the clerk has to adjourn that hearing again.
+- **Should an owed notice outlast a restart?** It doesn't. A Court that's rebuilt from the listing system's records takes every party to know the present dates, so `resend` finds nothing owed, and the next notice gives an old date that the party never had. The listing system has to send those notices itself. The alternative is for `join` to take the last date that the party was given.
+- **Who says what day it is?** The caller does, once for each call. If the notifiers run past midnight, or a letter is only posted the next morning, a party can get less than the statutory days. The alternative is to give the Court a clock and a time zone, and check before each notice.
+- **Will a listing system have several Courts, or keep ids after a restart?** It's taken not to mix them. Each Court gives out the same ids, so one from another Court can adjourn the wrong hearing and tell its parties, with no refusal. The alternative is to name hearings and parties by the listing system's own references.
+- **How long may a notifier take?** As long as it likes, and the parties after it wait. The alternative is a time limit for each notice, which the spec doesn't give.
+- **Can a hearing whose date has passed be moved?** It's taken that it can, since the package isn't told which hearings were held. So adjourning last year's verdict by mistake relists its sentencing too. The alternative is to refuse.
 - **Are notice days and gaps calendar days or court days?** They're taken as calendar days. With 14 days of notice, a notice that's sent on the 1st allows a hearing on the 15th.
 - **Is there one notice period?** It's taken to be one for the whole court, and not one for each party or kind of hearing.
 - **Are sitting days weekdays or dates?** A calendar takes either, or both.
@@ -12,7 +17,7 @@
 2. Nobody is sent a notice that leaves them less than the statutory notice days.
 3. A hearing always follows each of its predecessors by at least the required gap.
 4. No hearing is moved earlier than its old date.
-5. Each party gets one notice for each of their hearings whose date changed, and no others. A notice that couldn't be sent is never lost.
+5. Each party gets one notice for each of their hearings whose date changed, and no others. A notice that couldn't be sent stays owed for as long as its Court lasts.
 6. An adjournment that's refused moves nothing and tells nobody.
 7. No hearing is put off for longer than the clerk's date, the gaps and the calendar force.
 
@@ -21,7 +26,7 @@
 - If the clerk's date breaks several rules, the refusal gives the first of these: it isn't later, it isn't a court day, it leaves too little notice.
 - A link is refused if the listed dates don't keep its gap, or if it joins a hearing to itself. Linking the same two again keeps the longer gap.
 - A gap may be 0, which allows the same day. Hearings that are linked both ways with no gap move together.
-- A hearing can be recorded on any date, even a holiday, and stays there until something moves it. One whose date has passed can still be adjourned or pushed back.
+- A hearing can be recorded on any date, even a holiday, and stays there until something moves it.
 - A court day holds any number of hearings, and a party's clashes aren't looked for.
 - Moves are listed, and their notices sent, in order of their new dates. `resend` keeps that order too.
 - A party who joins a hearing is taken to know its date, and isn't sent a notice. Joining again changes nothing.

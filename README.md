@@ -49,14 +49,14 @@ demo/main.stet also shows a refused date and a notifier that fails.
 | `adjourn(hearing, new_date, today)` | Makes the moves and sends the notices. |
 | `resend(today)` | Sends the notices that are still owed, and returns those that remain. |
 
-`adjourn` fails with a `Refusal` if the new date isn't later than the old one, isn't a court day or leaves too little notice, or if a dependent hearing has no court day left. Gaps and notice are counted in calendar days. `today` has to be the day on which the notifiers send.
+`adjourn` fails with a `Refusal` if the new date isn't later than the old one, isn't a court day or leaves too little notice, or if a dependent hearing has no court day left. Gaps and notice are counted in calendar days. `today` has to be the day on which the notifiers send, so one that might run past midnight should fail if the date is no longer `notice.issued_on`.
 
 ## Notifiers
-A notifier is a closure that's given a `Notice`. It may use files, the network or your own ports. If it can't send the notice, it fails with `Undelivered { reason }`. The hearings stay moved, the other parties are still told, and `adjourn` returns `:some_unsent`. A notifier that panics is treated the same way, and the panic is logged.
+A notifier is a closure that's given a `Notice`. It may use files, the network or your own ports. If it can't send the notice, it fails with `Undelivered { reason }`. The hearings stay moved, the other parties are still told, and `adjourn` returns `:some_unsent`. A notifier that panics is treated the same way, and the panic is logged. But a panic while it edits a shared value still ends the program, as it does anywhere in Stet. Notifiers run one at a time, so give each of their waits a time limit.
 
 Call `resend` to try those again. Once a notice would leave less than the statutory days, it's reported as `:too_late` and isn't sent, and the clerk has to adjourn that hearing again. If a notifier fails after its message has gone out, `resend` repeats it, so one that can't be sure should drop repeats of the same party, hearing and new date.
 
-A Court is only kept in memory, for one session. Save the moves and any unsent notices in your own records. Use an id only with the Court that made it.
+A Court is only kept in memory, for one session. Save the moves and any unsent notices in your own records. A new Court owes nothing, so after a restart you have to send those notices yourself, in time. Use an id only with the Court that made it, since in another it may name a different hearing or party.
 
 ## What's proved
 Dates:
@@ -77,19 +77,18 @@ Notices:
 Every id that the package stores finds its hearing or party. No party is dropped or renamed, and `set_notifier` only refuses an unknown one.
 
 ## Where the proofs stop
-- A notice counts as delivered if its notifier returns without failing. They say nothing of what a notifier really does, or whether it ever returns.
+- They count a notice as delivered if `deliver`, in recipient.stet, returns without failing. What that function does is only tested. They say nothing of what a notifier really does, or whether it ever returns.
 - They take `today` on trust, and can't tell if an id came from another Court.
 - They rely on Stet's own claims about dates, lists and `idmap`.
 
 ## What's only tested
 tests/model.tests compares a Court with a slow model, over generated calendars and series of calls. It covers the rules above, and these, which aren't proved:
-- A notice goes through its own party's latest notifier.
-- A notifier that panics counts as one that failed.
+- A notice goes through its own party's latest notifier, once, and counts as delivered unless that fails or panics.
 - Notices go out in order of their new dates, and a notifier that fails isn't tried again for that notice in the same call.
 - `unsent` lists nothing twice and nothing that was delivered, and a notice that's too late has the right names.
 - `link` gives the right reason for a refusal, and `:no_court_day` names a hearing that has none.
 
-Examples test that each `Weekday` is the day that it names, the refusals for unknown ids, and the wording of messages. test/large.stet times large cascades, and moving 100,000 hearings takes about 0.1 s.
+Examples test that each `Weekday` is the day that it names, the refusals for unknown ids, a caller that's canceled while a notifier waits, and the wording of messages. test/large.stet times large cascades, and moving 100,000 hearings takes about 0.1 s. In a development build, `idmap`'s checks make filling a Court take quadratic time, about 2 s for 16,000 hearings.
 
 ## What's checked at run time
 A gap or a notice period that's negative panics where you pass it in.
