@@ -48,6 +48,7 @@ type Step =
   | add_party
   | join(PartyNumber, HearingNumber)
   | set_notifier(PartyNumber)
+  | restart(is_reversed: Bool)
 
 // A hearing, a party, the old day and the new day.
 type Letter = (Int, Int, Int, Int)
@@ -259,6 +260,40 @@ fn Pair.toggle_panic(edit self, party: Int) {
   Post.garbled = @model.garbled
 }
 
+// Rebuilds the court, and leaves the model alone, since a restart must make no difference. In
+// reverse order, the hearings and parties get other ids.
+fn Pair.restart(edit self, is_reversed: Bool) {
+  var court = Court.new(@court.calendar, @court.notice_days)
+  var hearings = copy @hearings, parties = copy @parties
+  for number in numbers_below(hearings.size, is_reversed) {
+    listed = @court.hearing(@hearings[number]) else panic("no hearing is lost")
+    hearings[number] = court.add_hearing(listed.title, listed.date)
+  }
+
+  for number in numbers_below(@model.links.size, is_reversed) {
+    link = @model.links[number]
+    court.link(hearings[link.predecessor], hearings[link.dependent], link.gap)
+  }
+
+  for party in numbers_below(parties.size, is_reversed) {
+    address = @model.addresses[party]
+    parties[party] = court.add_party("{party}", notice => post_to(address, notice))
+    for hearing in 0..hearings.size {
+      if @model.hearings_and_parties.has((hearing, party)) {
+        court.join(parties[party], hearings[hearing])
+      }
+    }
+  }
+
+  @court = court
+  @hearings = hearings
+  @parties = parties
+}
+
+fn numbers_below(count: Size, is_reversed: Bool) -> List<Int> {
+  List.filled_by(count, at => if is_reversed { count - 1 - at } else { at })
+}
+
 fn Pair.adjourn(edit self, hearing: Int, day: Int) {
   id = @hearings[hearing]
   date = @model.setup.date(day)
@@ -326,10 +361,13 @@ fn Pair.take_step(edit self, step: Step) {
     :add_party => @add_party()
     :join(party, hearing) => @join(party % party_count, hearing % hearing_count)
     :set_notifier(party) => @set_notifier(party % party_count)
+    :restart(is_reversed) => @restart(is_reversed)
   }
 }
 
-fn Pair.expect_agreement(self) {
+// The first `sent_before` notices were checked at earlier steps, and may have an earlier court's
+// ids.
+fn Pair.expect_agreement(self, sent_before: Size) {
   setup = @model.setup
   for number, id in @hearings { expect @court.hearing(id) == @model.hearing(number) }
 
@@ -338,7 +376,7 @@ fn Pair.expect_agreement(self) {
   )
 
   expect sent.sorted() == @model.sent.sorted() and Post.send.calls.size == @model.attempts
-  for (_, notice) in Post.sent {
+  for (_, notice) in Post.sent[sent_before..] {
     (hearing, party, _, _) = setup.letter_of(notice)
     expect notice.hearing == @hearings[hearing] and notice.party == @parties[party]
     expect days_between(notice.issued_on, notice.new_date) >= setup.notice_days
@@ -354,7 +392,7 @@ fn compare(setup: Setup, steps: List<Step>) {
       sim.allow_panics(pair.model.hearings_and_parties.size)
       sent_before = Post.sent.size
       pair.take_step(step)
-      pair.expect_agreement()
+      pair.expect_agreement(sent_before)
       expect Post.sent[sent_before..].map(((_, notice)) => notice.new_date).is_sorted()
     }
   })
