@@ -2,7 +2,6 @@
 
 ## Open questions about the spec
 - **What if a notifier fails?** The spec wants every party told, and told in time, and a failure can rule out one or the other. The hearings stay moved, since other parties may have been told already. The notice stays owed, and can be sent again while there's still time. After that it's held back, and the clerk has to adjourn that hearing again.
-- **Should an owed notice outlast a restart?** It doesn't. A Court that's rebuilt from the listing system's records takes every party to know the present dates, so `resend` finds nothing owed, and the next notice gives an old date that the party never had. The listing system has to send those notices itself. The alternative is for `join` to take the last date that the party was given.
 - **Who says what day it is?** The caller does, once for each call. If the notifiers run past midnight, or a letter is only posted the next morning, a party can get less than the statutory days. The alternative is to give the Court a clock and a time zone, and check before each notice.
 - **Will a listing system have several Courts, or keep ids after a restart?** It's taken not to mix them. Each Court gives out the same ids, so one from another Court can adjourn the wrong hearing and tell its parties, with no refusal. The alternative is to name hearings and parties by the listing system's own references.
 - **How long may a notifier take?** As long as it likes, and the parties after it wait. The alternative is a time limit for each notice, which the spec doesn't give.
@@ -14,12 +13,13 @@
 
 ## Rules that must always hold
 1. No hearing is moved to a day when the court doesn't sit, or to a holiday.
-2. Nobody is sent a notice that leaves them less than the statutory notice days.
+2. Nobody is sent a notice that leaves them less than the statutory notice days, whatever date they joined with.
 3. A hearing always follows each of its predecessors by at least the required gap.
 4. No hearing is moved earlier than its old date.
-5. Each party gets one notice for each of their hearings whose date changed, and no others. A notice that couldn't be sent stays owed for as long as its Court lasts.
+5. Each party gets one notice for each of their hearings whose date changed, and no others. A notice that couldn't be sent stays owed until it is.
 6. An adjournment that's refused moves nothing and tells nobody.
 7. No hearing is put off for longer than the clerk's date, the gaps and the calendar force.
+8. A restart loses no notice and repeats none. A Court that's rebuilt from the same calendar, notice period, hearings, links, parties and last given dates makes the same moves and owes the same notices as the one before it.
 
 ## Other rules
 - The clerk's date is never rolled forward to a court day. It's refused, and so is the date that the hearing already has.
@@ -29,6 +29,8 @@
 - A hearing can be recorded on any date, even a holiday, and stays there until something moves it.
 - A court day holds any number of hearings, and a party's clashes aren't looked for.
 - Moves are listed, and their notices sent, in order of their new dates. `resend` keeps that order too.
-- A party who joins a hearing is taken to know its date, and isn't sent a notice. Joining again changes nothing.
+- Joining never sends a notice. A party who joins with no date is taken to know the hearing's. One who joins with an earlier date is owed a notice from it, just as if their notifier had failed.
+- Joining again, with no date or with the last that the party was given, changes nothing.
+- A join that's refused changes nothing, and gives the first of these reasons: the party is unknown, the hearing is unknown, the date is after the hearing's, the party has joined already and was last given another date.
 - If a hearing moves again while a notice is owed, that party gets one notice, from the last date that they were given to the latest.
 - `adjourn` only sends and reports notices for the hearings that it moved. Older ones wait for `resend`.

@@ -44,19 +44,22 @@ demo/main.stet also shows a refused date and a notifier that fails.
 | `add_hearing(title, date)`, `hearing(id)` | Records a hearing as it's listed now, and reads it back. |
 | `link(predecessor, dependent, gap)` | Keeps one hearing at least `gap` days after another. |
 | `add_party(name, notifier)`, `set_notifier(party, notifier)` | Stores a party's notifier, or replaces it. |
-| `join(party, hearing)` | Makes them a party to that hearing. |
+| `join(party, hearing, known_date)` | Makes them a party to that hearing, and sends nothing. `known_date` is the last date that they were given. Leave it out if they know the present one. |
+| `known_date(hearing, party)` | Returns the last date that they were given, or none if they aren't a party to it or an id is unknown. |
 | `preview(hearing, new_date, today)` | Returns the moves that an adjournment would make. |
 | `adjourn(hearing, new_date, today)` | Makes the moves and sends the notices. |
 | `resend(today)` | Sends the notices that are still owed, and returns those that remain. |
 
 `adjourn` fails with a `Refusal` if the new date isn't later than the old one, isn't a court day or leaves too little notice, or if a dependent hearing has no court day left. Gaps and notice are counted in calendar days. `today` has to be the day on which the notifiers send, so one that might run past midnight should fail if the date is no longer `notice.issued_on`.
 
+`join` fails with a `Refusal` if an id is unknown. If it's given a date, it can also fail with a `WrongDate`: `:after_hearing` if that's later than the hearing's, or `:not_as_given` if the party has joined already and was last given another.
+
 ## Notifiers
 A notifier is a closure that's given a `Notice`. It may use files, the network or your own ports. If it can't send the notice, it fails with `Undelivered { reason }`. The hearings stay moved, the other parties are still told, and `adjourn` returns `:some_unsent`. A notifier that panics is treated the same way, and the panic is logged. But a panic while it edits a shared value still ends the program, as it does anywhere in Stet. Notifiers run one at a time, so give each of their waits a time limit.
 
 Call `resend` to try those again. Once a notice would leave less than the statutory days, it's reported as `:too_late` and isn't sent, and the clerk has to adjourn that hearing again. If a notifier fails after its message has gone out, `resend` repeats it, so one that can't be sure should drop repeats of the same party, hearing and new date.
 
-A Court is only kept in memory, for one session. Save the moves and any unsent notices in your own records. A new Court owes nothing, so after a restart you have to send those notices yourself, in time. Use an id only with the Court that made it, since in another it may name a different hearing or party.
+A Court is only kept in memory, for one session. After a restart, join each party with their last date, and call `resend`. Use an id only with the Court that made it, since in another it may name a different hearing or party.
 
 ## What's proved
 Dates:

@@ -6,6 +6,7 @@ must only panic explicitly
 
 import ./calendar
 import ./cascade { Adjournment }
+import ./last_given { LastGiven }
 import ./notices {
   Parties, has_true_names, is_excused, is_never_ahead, is_owed, is_told_or_reported,
 }
@@ -22,6 +23,7 @@ pub type Hearing = schedule.Hearing
 pub type HearingId = schedule.HearingId
 pub type Move = cascade.Move
 pub type Refusal = schedule.Refusal
+pub type WrongDate = last_given.WrongDate
 pub type Party = recipient.Party
 pub type PartyId = notices.PartyId
 pub type Notifier = notices.Notifier
@@ -34,6 +36,14 @@ pub type Obstacle = notices.Obstacle
 pub type Outcome =
   | all_sent(moves: List<Move>)
   | some_unsent(moves: List<Move>, unsent: List<Unsent>)
+
+// What `join` is given in place of a date that's left out.
+pub data NoDate {}
+
+pub NoDate is LastGiven {
+  fn date(self) -> Date? { none }
+  fn check(self, _listed: Date, _known_date: Date?) fails nothing {}
+}
 
 // It's unique because a copy would send the same notices again.
 pub unique type Court {
@@ -143,19 +153,35 @@ pub fn Court.set_notifier(edit self, party: PartyId, take notifier: Notifier) fa
   @parties.set_notifier(party, notifier)
 }
 
-// Makes `party` a party to `hearing`. They're taken to know its present date.
-pub fn Court.join(edit self, party: PartyId, hearing: HearingId) fails Refusal {
+// Makes `party` a party to `hearing`. `known_date` is the last Date that they were given for it,
+// and if that's earlier than the hearing's, they're owed a notice. Without it, they're taken to
+// know the present date. An unknown id is a Refusal, and a date that can't be right is a WrongDate.
+pub fn Court.join<Given: LastGiven>(
+  edit self,
+  party: PartyId,
+  hearing: HearingId,
+  known_date: Given = NoDate {},
+) fails Refusal | Given.Failure {
   claim if succeeds { @parties.known_dates.has(hearing, party) }
-  claim succeeds == (@parties.by_id.has(party) and @hearing(hearing) is not none)
+  claim if fails { identical(self, old self) }
+  claim succeeds
+    == (@parties.by_id.has(party)
+      and @hearing(hearing) is some(listed)
+      and if known_date.date() is some(given) {
+        days_between(given, listed.date) >= 0
+          and ((old self).known_date(hearing, party) is none
+            or (old self).known_date(hearing, party) == given)
+      })
 
-  // A newcomer is owed nothing, and nobody else's notices change, nor theirs if they join again.
+  // A newcomer knows the date that they joined with, or else the present one. Nobody else's notices
+  // change, nor theirs if they join again.
   claim every id: HearingId {
     every other: PartyId {
       if succeeds
           and id == hearing
           and other == party
           and (old self).known_date(id, other) is none {
-        @known_date(id, other) == @hearing(id)?.date
+        @known_date(id, other) == (known_date.date() else @hearing(id)?.date)
       } else {
         @known_date(id, other) == (old self).known_date(id, other)
       }
@@ -164,7 +190,14 @@ pub fn Court.join(edit self, party: PartyId, hearing: HearingId) fails Refusal {
 
   if not @parties.by_id.has(party) { fail :unknown_party }
   listed = @schedule.hearings.get(hearing) else fail :unknown_hearing
-  @parties.join(party, hearing, listed.date)
+  known_date.check(listed.date, @known_date(hearing, party))
+  @parties.join(party, hearing, known_date.date() else listed.date)
+}
+
+// The last date that `party` was given for `hearing`, or none if they aren't a party to it or an id
+// is unknown. Give it to `join` to rebuild a Court that owes the same notices.
+pub fn Court.known_date(self, hearing: HearingId, party: PartyId) -> Date? {
+  @parties.known_dates.get(hearing, party)
 }
 
 // Returns the moves that `adjourn` would make, in order of their new dates, and changes nothing.
@@ -332,11 +365,6 @@ fn list_moves(schedule: Schedule, new_dates: NewDates) -> List<Move> {
 
   moves.sort_by(move => move.new_date)
   moves
-}
-
-// The last date that `party` was given for `hearing`, or none if they aren't a party to it.
-pub spec fn Court.known_date(self, hearing: HearingId, party: PartyId) -> Date? {
-  @parties.known_dates.get(hearing, party)
 }
 
 spec fn Court.party_name(self, party: PartyId) -> Text? { @parties.by_id.get(party)?.name }

@@ -279,8 +279,8 @@ fn Pair.restart(edit self, is_reversed: Bool) {
     address = @model.addresses[party]
     parties[party] = court.add_party("{party}", notice => post_to(address, notice))
     for hearing in 0..hearings.size {
-      if @model.hearings_and_parties.has((hearing, party)) {
-        court.join(parties[party], hearings[hearing])
+      if @court.known_date(@hearings[hearing], @parties[party]) is some(known_date) {
+        court.join(parties[party], hearings[hearing], known_date)
       }
     }
   }

@@ -2,7 +2,9 @@
 import ../dates { march }
 import ../post { FakePost, Post, post_to }
 
-import adjournment { Calendar, Court, HearingId, PartyId, session }
+import adjournment { Calendar, Court, Hearing, HearingId, Party, PartyId, WrongDate, session }
+import idmap { Id }
+import time { Date }
 
 with Post = FakePost {}
 
@@ -21,13 +23,40 @@ fn Listing.with_trial_on(day: Int) -> Listing {
 // The trial was adjourned from the 8th to the 22nd, and only the Crown was told.
 fn Listing.rebuilt() -> Listing {
   var listing = Listing.with_trial_on(22)
-  listing.court.join(listing.crown, listing.trial)
-  listing.court.join(listing.defence, listing.trial)
+  listing.court.join(listing.crown, listing.trial, known_date: march(22))
+  listing.court.join(listing.defence, listing.trial, known_date: march(8))
   listing
+}
+
+fn Listing.known_date(self, party: PartyId) -> Date? { @court.known_date(@trial, party) }
+
+fn Listing.join_refusal(edit self, party: PartyId, day: Int) -> WrongDate? {
+  @court.join(party, @trial, march(day)) catch WrongDate(reason) { return reason }
+  none
 }
 
 fn letters() -> List<Text> {
   Post.sent.map(((address, notice)) => "{notice.issued_on} {address}: {notice}")
+}
+
+const owed_letter = "2027-03-02 Defence: Trial has moved from 2027-03-08 to 2027-03-22"
+
+test "the last date that each party was given can be read" {
+  Post.down.add("Defence")
+  session(() => {
+    var listing = Listing.with_trial_on(8)
+    probation = listing.court.add_party("Probation", notice => post_to("Probation", notice))
+    for party in [listing.crown, listing.defence] { listing.court.join(party, listing.trial) }
+    _ = listing.court.adjourn(listing.trial, march(22), today: march(1))
+
+    expect listing.known_date(listing.crown) == march(22)
+    expect listing.known_date(listing.defence) == march(8)
+    expect listing.known_date(probation) is none
+    expect listing.known_date(Id.from_number<Party>(99)) is none
+    expect listing.court.known_date(Id.from_number<Hearing>(99), listing.crown) is none
+  })
+
+  expect Post.send.calls.size == 2
 }
 
 test "a notice that was owed before a restart is sent after it, once" {
@@ -36,8 +65,27 @@ test "a notice that was owed before a restart is sent after it, once" {
     expect letters().is_empty()
     for _ in 0..2 {
       expect listing.court.resend(today: march(2)).is_empty()
-      expect letters() == ["2027-03-02 Defence: Trial has moved from 2027-03-08 to 2027-03-22"]
+      expect letters() == [owed_letter] and listing.known_date(listing.defence) == march(22)
     }
+  })
+}
+
+test "after a restart, a notice is sent with exactly the statutory days to go" {
+  session(() => {
+    var listing = Listing.rebuilt()
+    expect listing.court.resend(today: march(8)).is_empty()
+  })
+
+  expect letters() == ["2027-03-08 Defence: Trial has moved from 2027-03-08 to 2027-03-22"]
+}
+
+test "after a restart, a notice that's a day too late is reported and stays owed" {
+  session(() => {
+    var listing = Listing.rebuilt()
+    unsent = listing.court.resend(today: march(9))
+    expect unsent.map(it => (it.notice.party, it.notice.old_date, it.notice.new_date, it.obstacle))
+      == [(listing.defence, march(8), march(22), :too_late)]
+    expect letters().is_empty() and listing.known_date(listing.defence) == march(8)
   })
 }
 
@@ -52,4 +100,82 @@ test "an adjournment after a restart tells each party from the date that they we
     "2027-03-09 Crown: Trial has moved from 2027-03-22 to 2027-03-29",
     "2027-03-09 Defence: Trial has moved from 2027-03-08 to 2027-03-29",
   ]
+}
+
+test "a party can't join with a date after the hearing's" {
+  session(() => {
+    var listing = Listing.rebuilt()
+    probation = listing.court.add_party("Probation", notice => post_to("Probation", notice))
+    expect listing.join_refusal(probation, 23) == WrongDate.after_hearing(march(22))
+    expect listing.known_date(probation) is none
+    _ = listing.court.adjourn(listing.trial, march(29), today: march(2))
+  })
+
+  expect Post.sent.map(((address, _)) => address) == ["Crown", "Defence"]
+}
+
+test "joining again can't change the date that a party was given" {
+  session(() => {
+    var listing = Listing.rebuilt()
+    expect listing.join_refusal(listing.defence, 22) == WrongDate.not_as_given(march(8))
+    expect listing.join_refusal(listing.crown, 8) == WrongDate.not_as_given(march(22))
+    expect listing.join_refusal(listing.defence, 23) == WrongDate.after_hearing(march(22))
+    listing.court.join(listing.defence, listing.trial, march(8))
+    listing.court.join(listing.defence, listing.trial)
+    expect listing.court.resend(today: march(2)).is_empty()
+  })
+
+  expect letters() == [owed_letter]
+}
+
+test "an unknown id is refused before a wrong date" {
+  session(() => {
+    var listing = Listing.rebuilt()
+    expect listing.court.join(
+      Id.from_number<Party>(99),
+      listing.trial,
+      march(23),
+    ) fails :unknown_party
+    expect listing.court.join(
+      listing.crown,
+      Id.from_number<Hearing>(99),
+      march(23),
+    ) fails :unknown_hearing
+  })
+}
+
+test "adjourning another hearing leaves a notice from before the restart for resend" {
+  session(() => {
+    var listing = Listing.rebuilt()
+    mention = listing.court.add_hearing("Mention", march(10))
+    listing.court.join(listing.crown, mention)
+    expect listing.court.adjourn(mention, march(17), today: march(2)) is :all_sent(_)
+    expect letters() == ["2027-03-02 Crown: Mention has moved from 2027-03-10 to 2027-03-17"]
+    expect listing.court.resend(today: march(2)).is_empty()
+    expect letters()[1..] == [owed_letter]
+  })
+}
+
+test "each wrong date tells the clerk why" {
+  expect "{WrongDate.after_hearing(march(22))}"
+    == "a party can't have been given a date after 2027-03-22, when the hearing is listed now"
+  expect "{WrongDate.not_as_given(march(8))}"
+    == "the party has joined already, and was last given 2027-03-08"
+}
+
+// This stops compiling if a join with no date gains a way to fail, or Refusal gains a case.
+test "a caller that joins with no date needs no arm for a wrong one" {
+  session(() => {
+    var listing = Listing.rebuilt()
+    var is_unknown = false
+    listing.court.join(Id.from_number<Party>(99), listing.trial) catch refusal {
+      is_unknown = match refusal {
+        :unknown_hearing | :unknown_party => true
+        :follows_itself | :gap_not_kept(_, _) | :not_later(_) => false
+        :not_a_court_day | :too_little_notice(_) | :no_court_day(_) => false
+      }
+    }
+
+    expect is_unknown
+  })
 }
