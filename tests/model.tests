@@ -3,7 +3,8 @@ import ../dates { last_date, march }
 import ../post { FakePost, Post, panic_reason, post_to }
 
 import adjournment {
-  Calendar, Court, Hearing, HearingId, Notice, Obstacle, PartyId, Refusal, Unsent, Weekday, session,
+  Calendar, Court, Hearing, HearingId, Notice, Obstacle, PartyId, Refusal, Unsent, Weekday,
+  WrongDate, session,
 }
 import sim
 import time { Date, days_between }
@@ -47,6 +48,7 @@ type Step =
   | link(HearingNumber, HearingNumber, gap: FewDays)
   | add_party
   | join(PartyNumber, HearingNumber)
+  | join_with_date(PartyNumber, HearingNumber, days_back: FewDays)
   | set_notifier(PartyNumber)
   | restart(is_reversed: Bool)
 
@@ -117,6 +119,22 @@ fn Model.link(edit self, link: Link) -> Refusal? {
   days_apart = @days[link.dependent] - @days[link.predecessor]
   if days_apart < link.gap { return :gap_not_kept(days_apart, link.gap) }
   @links.push(link)
+  none
+}
+
+fn Model.known_day(self, hearing: Int, party: Int) -> Int? {
+  if not @hearings_and_parties.has((hearing, party)) { return none }
+  @owed.first_where(it => it.0 == hearing and it.1 == party).map(it => it.2) else @days[hearing]
+}
+
+fn Model.join_with_date(edit self, party: Int, hearing: Int, day: Int) -> WrongDate? {
+  if day > @days[hearing] { return :after_hearing(@hearing(hearing).date) }
+  if @known_day(hearing, party) is some(known_day) {
+    return if day == known_day { none } else { :not_as_given(@setup.date(known_day)) }
+  }
+
+  @hearings_and_parties.add((hearing, party))
+  if day < @days[hearing] { @owed.push((hearing, party, day, @days[hearing])) }
   none
 }
 
@@ -241,6 +259,15 @@ fn Pair.join(edit self, party: Int, hearing: Int) {
   @model.hearings_and_parties.add((hearing, party))
 }
 
+fn Pair.join_with_date(edit self, party: Int, hearing: Int, day: Int) {
+  var reason: WrongDate? = none
+  @court.join(@parties[party], @hearings[hearing], @model.setup.date(day)) catch WrongDate(found) {
+    reason = found
+  }
+
+  expect reason == @model.join_with_date(party, hearing, day)
+}
+
 fn Pair.set_notifier(edit self, party: Int) {
   address = "care of {@model.addresses[party]}"
   @court.set_notifier(@parties[party], notice => post_to(address, notice))
@@ -360,6 +387,11 @@ fn Pair.take_step(edit self, step: Step) {
       @link(Link { predecessor: first % hearing_count, dependent: second % hearing_count, gap })
     :add_party => @add_party()
     :join(party, hearing) => @join(party % party_count, hearing % hearing_count)
+    :join_with_date(party, number, days_back) => {
+      hearing = number % hearing_count
+      day = @model.setup.at_most_last(@model.days[hearing] + 1 - days_back)
+      @join_with_date(party % party_count, hearing, day)
+    }
     :set_notifier(party) => @set_notifier(party % party_count)
     :restart(is_reversed) => @restart(is_reversed)
   }
@@ -369,7 +401,13 @@ fn Pair.take_step(edit self, step: Step) {
 // ids.
 fn Pair.expect_agreement(self, sent_before: Size) {
   setup = @model.setup
-  for number, id in @hearings { expect @court.hearing(id) == @model.hearing(number) }
+  for number, id in @hearings {
+    expect @court.hearing(id) == @model.hearing(number)
+    for party, party_id in @parties {
+      expect @court.known_date(id, party_id)
+        == @model.known_day(number, party).map(day => setup.date(day))
+    }
+  }
 
   sent = Post.sent.map(
     ((address, notice)) => (setup.letter_of(notice), address, setup.day_of(notice.issued_on))
