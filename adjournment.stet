@@ -367,7 +367,7 @@ fn list_moves(schedule: Schedule, new_dates: NewDates) -> List<Move> {
   moves
 }
 
-spec fn Court.party_name(self, party: PartyId) -> Text? { @parties.by_id.get(party)?.name }
+pub spec fn Court.party_name(self, party: PartyId) -> Text? { @parties.by_id.get(party)?.name }
 
 spec fn records_deliveries(before: Court, after: Court) -> Bool {
   (every deliver(_, notice) returned _ {
