@@ -59,7 +59,129 @@ A notifier is a closure that's given a `Notice`. It may use files, the network o
 
 Call `resend` to try those again. Once a notice would leave less than the statutory days, it's reported as `:too_late` and isn't sent, and the clerk has to adjourn that hearing again. If a notifier fails after its message has gone out, `resend` repeats it, so one that can't be sure should drop repeats of the same party, hearing and new date.
 
-A Court is only kept in memory, for one session. After a restart, join each party with their last date, and call `resend`. Use an id only with the Court that made it, since in another it may name a different hearing or party.
+## Restarts
+A Court is only kept in memory, for one session, and the package stores nothing. Keep the calendar, the notice period, the hearings, the links and the parties in your own records, with the last date that each party was given for each of their hearings. Use an id only with the Court that made it, since in another it may name a different hearing or party. So keep your own references, and take fresh ids when you rebuild.
+
+To lose no notice, even in a crash partway through an adjournment:
+1. **When a party joins a hearing,** save their `known_date` with the join, even if nothing is owed. If they rejoined a rebuilt Court with no date, they'd be taken to know of every move.
+2. **Before `adjourn`,** save the new dates that `preview` returns, all in one write, and change nothing in between. If you saved them afterward, a crash could leave a party told of a move that your records don't have. If that write fails, don't adjourn, and rebuild from the records, since it may still have been saved.
+3. **After a notice has gone out,** and never before, save its `new_date` as that party's last date. The notifier is the best place. You can instead save each `known_date` when `adjourn` or `resend` returns, but then a crash repeats all that the call had sent.
+4. **At each start,** rebuild the Court, join each party with their saved date, and call `resend`. It reports any notice that has become too late.
+
+A crash between sending a notice and saving that date repeats that one notice, since nothing says that it went. To rule that out too, do both in one transaction, or have whatever sends it drop repeats of the same party, hearing and new date.
+
+This is demo/restart.stet, which writes listing.json in the folder where it's run.
+
+```stet
+import court/adjournment { Calendar, Court, Days, HearingId, Notice, PartyId, Undelivered }
+import io
+import json { Json }
+import time { Date }
+
+// Ids don't outlast a Court, so the records name hearings and parties in their own way.
+data Records is Json {
+  dates: Map<Text, Date>,
+  links: List<(Text, Text, Days)>,
+  known_dates: Map<(Text, Text), Date>,
+}
+
+fn load() -> Records { json.decode<Records>(io.read("listing.json")) }
+fn save(records: Records) { io.save("listing.json", json.encode(records)) }
+
+// Sends first and saves second, so a crash in between can't lose the notice.
+fn notify(notice: Notice, unreachable: Str) {
+  if notice.party_name == unreachable { fail Undelivered { reason: "their mail is down" } }
+  Console.print("To {notice.party_name}: {notice}")
+  {
+    var records = load()
+    records.known_dates[(notice.title, notice.party_name)] = notice.new_date
+    save(records)
+  } catch problem {
+    fail Undelivered { reason: "it was sent, but not recorded: {problem}" }
+  }
+}
+
+type Listing { court: Court, hearings: Map<Text, HearingId> = Map() }
+data NotListed { title: Text }
+
+fn Listing.id_of(self, title: Str) -> HearingId {
+  @hearings.get(title) else fail NotListed { title }
+}
+
+// Rebuilds the Court from the records, and sends what's still owed.
+fn Listing.start(today: Date, unreachable: Str = "") -> Listing {
+  records = load()
+  calendar = Calendar.new([:monday, :tuesday, :wednesday, :thursday, :friday], holidays: [])
+  var listing = Listing { court: Court.new(calendar, notice_days: 14) }
+  for title, date in records.dates {
+    listing.hearings[title] = listing.court.add_hearing(title, date)
+  }
+
+  for (first, second, gap) in records.links {
+    listing.court.link(listing.id_of(first), listing.id_of(second), gap)
+  }
+
+  var parties = Map<Text, PartyId>()
+  for (title, name), known_date in records.known_dates {
+    if not parties.has(name) {
+      parties[name] = listing.court.add_party(name, notice => notify(notice, unreachable))
+    }
+
+    listing.court.join(parties[name], listing.id_of(title), known_date)
+  }
+
+  for entry in listing.court.resend(today) { Console.print("{entry}") }
+  listing
+}
+
+// Saves all the new dates at once, before anyone is told of them.
+fn Listing.adjourn(edit self, title: Str, new_date: Date, today: Date) {
+  var records = load()
+  for move in @court.preview(@id_of(title), new_date, today) {
+    moved = @court.hearing(move.hearing) else panic("a move names a hearing of this Court")
+    records.dates[moved.title] = move.new_date
+  }
+
+  save(records)
+  if @court.adjourn(@id_of(title), new_date, today) is :some_unsent(_, unsent) {
+    for entry in unsent { Console.print("{entry}") }
+  }
+}
+
+fn march(day: Int) -> Date { Date.of(2027, 3, day) else panic("March has that day") }
+
+fn first_records() -> Records {
+  Records {
+    dates: Map.of_pairs([("Trial", march(8)), ("Sentencing", march(15))]),
+    links: [("Trial", "Sentencing", 7)],
+    known_dates: Map.of_pairs([
+      (("Trial", "Crown"), march(8)),
+      (("Trial", "Defence"), march(8)),
+      (("Sentencing", "Probation"), march(15)),
+    ]),
+  }
+}
+
+fn main() {
+  save(first_records())
+  adjournment.session(() => {
+    var listing = Listing.start(today: march(1), unreachable: "Defence")
+    listing.adjourn("Trial", march(22), today: march(1))
+  })
+
+  for day in [2, 3] {
+    Console.print("The system restarts on {march(day)}.")
+    adjournment.session(() => { _ = Listing.start(today: march(day)) })
+  }
+}
+```
+
+    To Crown: Trial has moved from 2027-03-08 to 2027-03-22
+    To Probation: Sentencing has moved from 2027-03-15 to 2027-03-29
+    Defence hasn't been told that Trial has moved from 2027-03-08 to 2027-03-22: their mail is down
+    The system restarts on 2027-03-02.
+    To Defence: Trial has moved from 2027-03-08 to 2027-03-22
+    The system restarts on 2027-03-03.
 
 ## What's proved
 Dates:

@@ -1,0 +1,101 @@
+import adjournment { Calendar, Court, Days, HearingId, Notice, PartyId, Undelivered }
+import io
+import json { Json }
+import time { Date }
+
+// Ids don't outlast a Court, so the records name hearings and parties in their own way.
+data Records is Json {
+  dates: Map<Text, Date>,
+  links: List<(Text, Text, Days)>,
+  known_dates: Map<(Text, Text), Date>,
+}
+
+fn load() -> Records { json.decode<Records>(io.read("listing.json")) }
+fn save(records: Records) { io.save("listing.json", json.encode(records)) }
+
+// Sends first and saves second, so a crash in between can't lose the notice.
+fn notify(notice: Notice, unreachable: Str) {
+  if notice.party_name == unreachable { fail Undelivered { reason: "their mail is down" } }
+  Console.print("To {notice.party_name}: {notice}")
+  {
+    var records = load()
+    records.known_dates[(notice.title, notice.party_name)] = notice.new_date
+    save(records)
+  } catch problem {
+    fail Undelivered { reason: "it was sent, but not recorded: {problem}" }
+  }
+}
+
+type Listing { court: Court, hearings: Map<Text, HearingId> = Map() }
+data NotListed { title: Text }
+
+fn Listing.id_of(self, title: Str) -> HearingId {
+  @hearings.get(title) else fail NotListed { title }
+}
+
+// Rebuilds the Court from the records, and sends what's still owed.
+fn Listing.start(today: Date, unreachable: Str = "") -> Listing {
+  records = load()
+  calendar = Calendar.new([:monday, :tuesday, :wednesday, :thursday, :friday], holidays: [])
+  var listing = Listing { court: Court.new(calendar, notice_days: 14) }
+  for title, date in records.dates {
+    listing.hearings[title] = listing.court.add_hearing(title, date)
+  }
+
+  for (first, second, gap) in records.links {
+    listing.court.link(listing.id_of(first), listing.id_of(second), gap)
+  }
+
+  var parties = Map<Text, PartyId>()
+  for (title, name), known_date in records.known_dates {
+    if not parties.has(name) {
+      parties[name] = listing.court.add_party(name, notice => notify(notice, unreachable))
+    }
+
+    listing.court.join(parties[name], listing.id_of(title), known_date)
+  }
+
+  for entry in listing.court.resend(today) { Console.print("{entry}") }
+  listing
+}
+
+// Saves all the new dates at once, before anyone is told of them.
+fn Listing.adjourn(edit self, title: Str, new_date: Date, today: Date) {
+  var records = load()
+  for move in @court.preview(@id_of(title), new_date, today) {
+    moved = @court.hearing(move.hearing) else panic("a move names a hearing of this Court")
+    records.dates[moved.title] = move.new_date
+  }
+
+  save(records)
+  if @court.adjourn(@id_of(title), new_date, today) is :some_unsent(_, unsent) {
+    for entry in unsent { Console.print("{entry}") }
+  }
+}
+
+fn march(day: Int) -> Date { Date.of(2027, 3, day) else panic("March has that day") }
+
+fn first_records() -> Records {
+  Records {
+    dates: Map.of_pairs([("Trial", march(8)), ("Sentencing", march(15))]),
+    links: [("Trial", "Sentencing", 7)],
+    known_dates: Map.of_pairs([
+      (("Trial", "Crown"), march(8)),
+      (("Trial", "Defence"), march(8)),
+      (("Sentencing", "Probation"), march(15)),
+    ]),
+  }
+}
+
+fn main() {
+  save(first_records())
+  adjournment.session(() => {
+    var listing = Listing.start(today: march(1), unreachable: "Defence")
+    listing.adjourn("Trial", march(22), today: march(1))
+  })
+
+  for day in [2, 3] {
+    Console.print("The system restarts on {march(day)}.")
+    adjournment.session(() => { _ = Listing.start(today: march(day)) })
+  }
+}

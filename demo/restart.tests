@@ -1,0 +1,84 @@
+import sim
+import system { FakeDisk, FakeLog, FakeStdout }
+
+with Console = FakeStdout.new(), Log = FakeLog.new()
+with Fs, Disk, FileInfo, FileControl = FakeDisk.new()
+
+const readme: Str = embed "../README.md"
+const source: Str = embed "restart.stet"
+
+fn printed() -> List<Text> { Console.out.utf8_lossy().lines().map(line => "{line}") }
+
+const all_letters: List<Text> = [
+  "To Crown: Trial has moved from 2027-03-08 to 2027-03-22",
+  "To Defence: Trial has moved from 2027-03-08 to 2027-03-22",
+  "To Probation: Sentencing has moved from 2027-03-15 to 2027-03-29",
+]
+
+fn letters() -> List<Text> { printed().filter(line => line.starts_with("To ")) }
+
+test "the defence is told after the first restart, and not again after the second" {
+  expect main() == 0
+  expect printed() == [
+    "To Crown: Trial has moved from 2027-03-08 to 2027-03-22",
+    "To Probation: Sentencing has moved from 2027-03-15 to 2027-03-29",
+    "Defence hasn't been told that Trial has moved from 2027-03-08 to 2027-03-22: their mail is down",
+    "The system restarts on 2027-03-02.",
+    "To Defence: Trial has moved from 2027-03-08 to 2027-03-22",
+    "The system restarts on 2027-03-03.",
+  ]
+}
+
+test "README.md shows this program and what it prints" {
+  expect main() == 0
+  expect readme.contains(source.replace("import adjournment", "import court/adjournment"))
+  expect readme.contains(printed().map(line => "    {line}\n").join(""))
+}
+
+// The clerk enters the adjournment again after a crash, which is refused if it was saved.
+fn start_and_adjourn() {
+  adjournment.session(() => {
+    var listing = Listing.start(today: march(1))
+    listing.adjourn("Trial", march(22), today: march(1))
+  }) catch _ {}
+}
+
+test "whatever fails in an adjournment, everyone is told of it if it was saved, and nobody if not" {
+  save(first_records())
+  simulate(() => sim.with_crashes(start_and_adjourn))
+  Disk.restart(Sim.below(9))
+  adjournment.session(() => { _ = Listing.start(today: march(2)) })
+
+  is_saved = load().dates != first_records().dates
+  expect Set.of(letters()) == if is_saved { Set.of(all_letters) } else { Set() }
+}
+
+test "a crash repeats only the notice that was being sent" {
+  save(first_records())
+  simulate(only: [:crash], () => sim.with_crashes(() => {
+    Console.print("Starting")
+    start_and_adjourn()
+  }))
+
+  // Drop a letter if it's the last before a crash and the first after it.
+  var firsts = List<Text>(), has_crashed = false
+  for line in printed() {
+    if line.starts_with("To ") {
+      if not (has_crashed and firsts.last() == line) { firsts.push(line) }
+      has_crashed = false
+    } else if line == "Starting" {
+      has_crashed = true
+    }
+  }
+
+  expect firsts == all_letters
+}
+
+test "records that name a hearing with no date are refused" {
+  var records = first_records()
+  _ = records.dates.swap_remove("Sentencing")
+  save(records)
+  expect adjournment.session(() => { _ = Listing.start(today: march(1)) }) fails NotListed {
+    title: "Sentencing",
+  }
+}
