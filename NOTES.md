@@ -1,6 +1,7 @@
 # Notes
 
 ## Open questions about the spec
+- **May `Refusal` gain cases?** Programs that use the package are to work unchanged, and `join` is to have two more reasons for a refusal. They're cases of `Refusal`. Every existing call behaves as it did, but a program that matches on all of its cases with no `else` won't compile until it has arms for `:after_hearing` and `:not_as_given`. The alternative is to leave `join` alone, and give the date to a second method with a failure type of its own.
 - **What if a notifier fails?** The spec wants every party told, and told in time, and a failure can rule out one or the other. The hearings stay moved, since other parties may have been told already. The notice stays owed, and can be sent again while there's still time. After that it's held back, and the clerk has to adjourn that hearing again.
 - **Who says what day it is?** The caller does, once for each call. If the notifiers run past midnight, or a letter is only posted the next morning, a party can get less than the statutory days. The alternative is to give the Court a clock and a time zone, and check before each notice.
 - **Will a listing system have several Courts, or keep ids after a restart?** It's taken not to mix them. Each Court gives out the same ids, so one from another Court can adjourn the wrong hearing and tell its parties, with no refusal. The alternative is to name hearings and parties by the listing system's own references.

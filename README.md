@@ -52,7 +52,7 @@ demo/main.stet also shows a refused date and a notifier that fails.
 
 `adjourn` fails with a `Refusal` if the new date isn't later than the old one, isn't a court day or leaves too little notice, or if a dependent hearing has no court day left. Gaps and notice are counted in calendar days. `today` has to be the day on which the notifiers send, so one that might run past midnight should fail if the date is no longer `notice.issued_on`.
 
-`join` fails with a `Refusal` if an id is unknown. If it's given a date, it can also fail with a `WrongDate`: `:after_hearing` if that's later than the hearing's, or `:not_as_given` if the party has joined already and was last given another.
+`join` refuses an unknown id, a date that's later than the hearing's (`:after_hearing`), and a date other than the last that a party who has joined already was given (`:not_as_given`). If you `match` on a `Refusal` with no `else`, those two need arms as well.
 
 ## Notifiers
 A notifier is a closure that's given a `Notice`. It may use files, the network or your own ports. If it can't send the notice, it fails with `Undelivered { reason }`. The hearings stay moved, the other parties are still told, and `adjourn` returns `:some_unsent`. A notifier that panics is treated the same way, and the panic is logged. But a panic while it edits a shared value still ends the program, as it does anywhere in Stet. Notifiers run one at a time, so give each of their waits a time limit.

@@ -6,7 +6,6 @@ must only panic explicitly
 
 import ./calendar
 import ./cascade { Adjournment }
-import ./last_given { LastGiven }
 import ./notices {
   Parties, has_true_names, is_excused, is_never_ahead, is_owed, is_told_or_reported,
 }
@@ -23,7 +22,6 @@ pub type Hearing = schedule.Hearing
 pub type HearingId = schedule.HearingId
 pub type Move = cascade.Move
 pub type Refusal = schedule.Refusal
-pub type WrongDate = last_given.WrongDate
 pub type Party = recipient.Party
 pub type PartyId = notices.PartyId
 pub type Notifier = notices.Notifier
@@ -36,14 +34,6 @@ pub type Obstacle = notices.Obstacle
 pub type Outcome =
   | all_sent(moves: List<Move>)
   | some_unsent(moves: List<Move>, unsent: List<Unsent>)
-
-// What `join` is given in place of a date that's left out.
-pub data NoDate {}
-
-pub NoDate is LastGiven {
-  fn date(self) -> Date? { none }
-  fn check(self, _listed: Date, _known_date: Date?) fails nothing {}
-}
 
 // It's unique because a copy would send the same notices again.
 pub unique type Court {
@@ -153,25 +143,18 @@ pub fn Court.set_notifier(edit self, party: PartyId, take notifier: Notifier) fa
   @parties.set_notifier(party, notifier)
 }
 
-// Makes `party` a party to `hearing`. `known_date` is the last Date that they were given for it,
+// Makes `party` a party to `hearing`. `known_date` is the last date that they were given for it,
 // and if that's earlier than the hearing's, they're owed a notice. Without it, they're taken to
-// know the present date. An unknown id is a Refusal, and a date that can't be right is a WrongDate.
-pub fn Court.join<Given: LastGiven>(
-  edit self,
-  party: PartyId,
-  hearing: HearingId,
-  known_date: Given = NoDate {},
-) fails Refusal | Given.Failure {
+// know the present date.
+pub fn Court.join(edit self, party: PartyId, hearing: HearingId, known_date: Date? = none)
+    fails Refusal {
   claim if succeeds { @parties.known_dates.has(hearing, party) }
   claim if fails { identical(self, old self) }
-  claim succeeds
-    == (@parties.by_id.has(party)
-      and @hearing(hearing) is some(listed)
-      and if known_date.date() is some(given) {
-        days_between(given, listed.date) >= 0
-          and ((old self).known_date(hearing, party) is none
-            or (old self).known_date(hearing, party) == given)
-      })
+  claim if (old self).join_refusal(party, hearing, known_date) is some(reason) {
+    fails refusal and refusal == reason
+  } else {
+    succeeds
+  }
 
   // A newcomer knows the date that they joined with, or else the present one. Nobody else's notices
   // change, nor theirs if they join again.
@@ -181,7 +164,7 @@ pub fn Court.join<Given: LastGiven>(
           and id == hearing
           and other == party
           and (old self).known_date(id, other) is none {
-        @known_date(id, other) == (known_date.date() else @hearing(id)?.date)
+        @known_date(id, other) == (known_date else @hearing(id)?.date)
       } else {
         @known_date(id, other) == (old self).known_date(id, other)
       }
@@ -190,8 +173,12 @@ pub fn Court.join<Given: LastGiven>(
 
   if not @parties.by_id.has(party) { fail :unknown_party }
   listed = @schedule.hearings.get(hearing) else fail :unknown_hearing
-  known_date.check(listed.date, @known_date(hearing, party))
-  @parties.join(party, hearing, known_date.date() else listed.date)
+  if known_date is some(given) {
+    if given > listed.date { fail :after_hearing(listed.date) }
+    if @known_date(hearing, party) is some(last) and last != given { fail :not_as_given(last) }
+  }
+
+  @parties.join(party, hearing, known_date else listed.date)
 }
 
 // The last date that `party` was given for `hearing`, or none if they aren't a party to it or an id
@@ -390,6 +377,15 @@ spec fn Court.date_refusal(self, hearing: HearingId, new_date: Date, today: Date
   if not @calendar.is_court_day(new_date) { return :not_a_court_day }
   if days_between(today, new_date) < @notice_days { return :too_little_notice(@notice_days) }
   none
+}
+
+spec fn Court.join_refusal(self, party: PartyId, hearing: HearingId, date: Date?) -> Refusal? {
+  if @party_name(party) is none { return :unknown_party }
+  listed = @hearing(hearing) else return :unknown_hearing
+  given = try date
+  if days_between(listed.date, given) > 0 { return :after_hearing(listed.date) }
+  last = try @known_date(hearing, party)
+  if given == last { none } else { :not_as_given(last) }
 }
 
 spec fn moves_in(outcome: Outcome) -> [Move] {

@@ -1,6 +1,6 @@
 // Laws about many calls on one Court. This file is only here for its proofs, and the package's
 // users can't import it.
-import ./adjournment { Court, Days, HearingId, Notifier, PartyId, WrongDate }
+import ./adjournment { Court, Days, HearingId, Notifier, PartyId }
 import ./recipient { deliver }
 
 import time { Date, days_between }
@@ -11,8 +11,7 @@ pub type Call =
   | link(predecessor: HearingId, dependent: HearingId, gap: Days)
   | add_party(name: Text, notifier: Notifier)
   | set_notifier(party: PartyId, notifier: Notifier)
-  | join(party: PartyId, hearing: HearingId)
-  | join_with_date(party: PartyId, hearing: HearingId, known_date: Date)
+  | join(party: PartyId, hearing: HearingId, known_date: Date?)
   | adjourn(hearing: HearingId, new_date: Date, today: Date)
   | resend(today: Date)
 
@@ -37,8 +36,7 @@ pub fn make_calls(edit court: Court, calls: [Call]) {
       :link(predecessor, dependent, gap) => court.link(predecessor, dependent, gap) catch _ {}
       :add_party(name, notifier) => _ = court.add_party(name, notifier)
       :set_notifier(party, notifier) => court.set_notifier(party, notifier) catch _ {}
-      :join(party, hearing) => court.join(party, hearing) catch _ {}
-      :join_with_date(party, hearing, date) => court.join(party, hearing, date) catch _ {}
+      :join(party, hearing, known_date) => court.join(party, hearing, known_date) catch _ {}
       :adjourn(hearing, new_date, today) => _ = court.adjourn(hearing, new_date, today) catch _ {
         continue
       }
@@ -64,24 +62,4 @@ pub fn carry_over(
   claim after.hearing(hearing) == before.hearing(old_hearing)
 
   if before.known_date(old_hearing, old_party) is some(date) { after.join(party, hearing, date) }
-}
-
-// A refusal gives the first rule that's broken. The claims on `join` can't say so themselves, since
-// how it can fail depends on whether it's given a date.
-pub fn join_with_date(edit court: Court, party: PartyId, hearing: HearingId, date: Date) {
-  claim if (old court).party_name(party) is none {
-    fails :unknown_party
-  } else if (old court).hearing(hearing) is some(listed) {
-    if days_between(listed.date, date) > 0 {
-      fails WrongDate(reason) and reason == :after_hearing(listed.date)
-    } else if (old court).known_date(hearing, party) is some(known_date) and known_date != date {
-      fails WrongDate(reason) and reason == :not_as_given(known_date)
-    } else {
-      succeeds and court.known_date(hearing, party) == date
-    }
-  } else {
-    fails :unknown_hearing
-  }
-
-  court.join(party, hearing, date)
 }

@@ -19,6 +19,8 @@ pub type Refusal =
   | not_a_court_day
   | too_little_notice(notice_days: Days)
   | no_court_day(dependent: Hearing)
+  | after_hearing(listed: Date)
+  | not_as_given(known_date: Date)
 
 Refusal is Shown {
   fn text(self) -> Text {
@@ -33,6 +35,9 @@ Refusal is Shown {
       :too_little_notice(notice_days) =>
         "the parties need {notice_days.with_noun("day", "days")} of notice"
       :no_court_day(dependent) => "the calendar has no court day late enough for {dependent.title}"
+      :after_hearing(listed) =>
+        "a party can't have been given a date after {listed}, when the hearing is listed now"
+      :not_as_given(known_date) => "the party has joined already, and was last given {known_date}"
     }
   }
 }

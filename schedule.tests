@@ -50,6 +50,11 @@ test "each refusal tells the clerk why" {
       Refusal.no_court_day(Hearing { title: "Costs", date: march(8) }),
       "the calendar has no court day late enough for Costs",
     ),
+    (
+      Refusal.after_hearing(march(22)),
+      "a party can't have been given a date after 2027-03-22, when the hearing is listed now",
+    ),
+    (Refusal.not_as_given(march(8)), "the party has joined already, and was last given 2027-03-08"),
   )
 
   expect "{refusal}" == message

@@ -3,8 +3,7 @@ import ../dates { last_date, march }
 import ../post { FakePost, Post, panic_reason, post_to }
 
 import adjournment {
-  Calendar, Court, Hearing, HearingId, Notice, Obstacle, PartyId, Refusal, Unsent, Weekday,
-  WrongDate, session,
+  Calendar, Court, Hearing, HearingId, Notice, Obstacle, PartyId, Refusal, Unsent, Weekday, session,
 }
 import sim
 import time { Date, days_between }
@@ -127,7 +126,7 @@ fn Model.known_day(self, hearing: Int, party: Int) -> Int? {
   @owed.first_where(it => it.0 == hearing and it.1 == party).map(it => it.2) else @days[hearing]
 }
 
-fn Model.join_with_date(edit self, party: Int, hearing: Int, day: Int) -> WrongDate? {
+fn Model.join_with_date(edit self, party: Int, hearing: Int, day: Int) -> Refusal? {
   if day > @days[hearing] { return :after_hearing(@hearing(hearing).date) }
   if @known_day(hearing, party) is some(known_day) {
     return if day == known_day { none } else { :not_as_given(@setup.date(known_day)) }
@@ -260,12 +259,9 @@ fn Pair.join(edit self, party: Int, hearing: Int) {
 }
 
 fn Pair.join_with_date(edit self, party: Int, hearing: Int, day: Int) {
-  var reason: WrongDate? = none
-  @court.join(@parties[party], @hearings[hearing], @model.setup.date(day)) catch WrongDate(found) {
-    reason = found
-  }
-
-  expect reason == @model.join_with_date(party, hearing, day)
+  date = @model.setup.date(day)
+  expect refusal_of(() => @court.join(@parties[party], @hearings[hearing], date))
+    == @model.join_with_date(party, hearing, day)
 }
 
 fn Pair.set_notifier(edit self, party: Int) {

@@ -2,7 +2,7 @@
 import ../dates { march }
 import ../post { FakePost, Post, post_to }
 
-import adjournment { Calendar, Court, Hearing, HearingId, Party, PartyId, WrongDate, session }
+import adjournment { Calendar, Court, Hearing, HearingId, Party, PartyId, Refusal, session }
 import idmap { Id }
 import time { Date }
 
@@ -30,8 +30,8 @@ fn Listing.rebuilt() -> Listing {
 
 fn Listing.known_date(self, party: PartyId) -> Date? { @court.known_date(@trial, party) }
 
-fn Listing.join_refusal(edit self, party: PartyId, day: Int) -> WrongDate? {
-  @court.join(party, @trial, march(day)) catch WrongDate(reason) { return reason }
+fn Listing.join_refusal(edit self, party: PartyId, day: Int) -> Refusal? {
+  @court.join(party, @trial, march(day)) catch refusal { return refusal }
   none
 }
 
@@ -106,7 +106,7 @@ test "a party can't join with a date after the hearing's" {
   session(() => {
     var listing = Listing.rebuilt()
     probation = listing.court.add_party("Probation", notice => post_to("Probation", notice))
-    expect listing.join_refusal(probation, 23) == WrongDate.after_hearing(march(22))
+    expect listing.join_refusal(probation, 23) == Refusal.after_hearing(march(22))
     expect listing.known_date(probation) is none
     _ = listing.court.adjourn(listing.trial, march(29), today: march(2))
   })
@@ -117,9 +117,9 @@ test "a party can't join with a date after the hearing's" {
 test "joining again can't change the date that a party was given" {
   session(() => {
     var listing = Listing.rebuilt()
-    expect listing.join_refusal(listing.defence, 22) == WrongDate.not_as_given(march(8))
-    expect listing.join_refusal(listing.crown, 8) == WrongDate.not_as_given(march(22))
-    expect listing.join_refusal(listing.defence, 23) == WrongDate.after_hearing(march(22))
+    expect listing.join_refusal(listing.defence, 22) == Refusal.not_as_given(march(8))
+    expect listing.join_refusal(listing.crown, 8) == Refusal.not_as_given(march(22))
+    expect listing.join_refusal(listing.defence, 23) == Refusal.after_hearing(march(22))
     listing.court.join(listing.defence, listing.trial, march(8))
     listing.court.join(listing.defence, listing.trial)
     expect listing.court.resend(today: march(2)).is_empty()
@@ -153,29 +153,5 @@ test "adjourning another hearing leaves a notice from before the restart for res
     expect letters() == ["2027-03-02 Crown: Mention has moved from 2027-03-10 to 2027-03-17"]
     expect listing.court.resend(today: march(2)).is_empty()
     expect letters()[1..] == [owed_letter]
-  })
-}
-
-test "each wrong date tells the clerk why" {
-  expect "{WrongDate.after_hearing(march(22))}"
-    == "a party can't have been given a date after 2027-03-22, when the hearing is listed now"
-  expect "{WrongDate.not_as_given(march(8))}"
-    == "the party has joined already, and was last given 2027-03-08"
-}
-
-// This stops compiling if a join with no date gains a way to fail, or Refusal gains a case.
-test "a caller that joins with no date needs no arm for a wrong one" {
-  session(() => {
-    var listing = Listing.rebuilt()
-    var is_unknown = false
-    listing.court.join(Id.from_number<Party>(99), listing.trial) catch refusal {
-      is_unknown = match refusal {
-        :unknown_hearing | :unknown_party => true
-        :follows_itself | :gap_not_kept(_, _) | :not_later(_) => false
-        :not_a_court_day | :too_little_notice(_) | :no_court_day(_) => false
-      }
-    }
-
-    expect is_unknown
   })
 }
