@@ -1,6 +1,6 @@
-// Adjourns many hearings at once, in the shapes that would show a slow cascade. An argument gives
-// their number. The default is small because a development build keeps every guard, which makes
-// filling the court take quadratic time.
+// Adjourns many hearings at once, in the shapes that would show a slow cascade, and restarts with a
+// notice owed for each. An argument gives their number. The default is small because a development
+// build keeps every guard, which makes filling the court take quadratic time.
 import adjournment { Calendar, Court, HearingId, Refusal, Weekday }
 import time { Date }
 
@@ -47,10 +47,30 @@ fn link_fan(edit court: Court, ids: [HearingId]) {
   for id in ids[1..] { court.link(ids[0], id, gap: 1) }
 }
 
+// Rebuilds a court whose one party has missed every hearing's move, and tells them.
+fn restart() {
+  started = Clock.monotonic()
+  var court = Court.new(Calendar.new(Weekday.all, holidays: []), notice_days: 14)
+  ids = List.filled_by(hearing_count(), at => court.add_hearing("Hearing {at}", day(at + 100)))
+  prosecutor = court.add_party("Prosecutor", _ => {})
+  for at, id in ids { court.join(prosecutor, id, known_date: day(at)) }
+  if ids.any(id => court.known_date(id, prosecutor) == court.hearing(id)?.date) {
+    panic("a notice was lost")
+  }
+
+  if not court.resend(today: day(0)).is_empty() { panic("a notice is still owed") }
+  if ids.any(id => court.known_date(id, prosecutor) != court.hearing(id)?.date) {
+    panic("a notice wasn't sent")
+  }
+
+  Console.print("restart: {ids.size} notices sent in {Clock.monotonic() - started}")
+}
+
 fn main() {
   adjournment.session(() => {
     adjourn_all("ladder", at => at, (edit court, ids) => link_ladder(edit court, ids, gap: 1))
     adjourn_all("one day", _ => 0, (edit court, ids) => link_ladder(edit court, ids, gap: 0))
     adjourn_all("fan", at => min(at, 1), link_fan)
+    restart()
   })
 }
