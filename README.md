@@ -50,7 +50,7 @@ demo/main.stet also shows a refused date and a notifier that fails.
 | `adjourn(hearing, new_date, today)` | Makes the moves and sends the notices. |
 | `resend(today)` | Sends the notices that are still owed, and returns those that remain. |
 
-`adjourn` fails with a `Refusal` if the new date isn't later than the old one, isn't a court day or leaves too little notice, or if a dependent hearing has no court day left. Gaps and notice are counted in calendar days. `today` has to be the day on which the notifiers send, so one that might run past midnight should fail if the date is no longer `notice.issued_on`.
+`adjourn` fails with a `Refusal` if the new date isn't later than the old one, isn't a court day or leaves too little notice, or if a dependent hearing has no court day left. Gaps and notice are counted in calendar days, with one notice period for the whole court, and a dependent hearing only moves once the slack in its gap is used up. A hearing whose date has passed can still be adjourned, with its dependents, since the package isn't told which were held. `today` has to be the day on which the notifiers send, so one that might run past midnight should fail if the date is no longer `notice.issued_on`.
 
 `join` refuses an unknown id, a date that's later than the hearing's (`:after_hearing`), and a date other than the last that a party who has joined already was given (`:not_as_given`). If you `match` on a `Refusal` with no `else`, those two need arms as well.
 
