@@ -193,17 +193,21 @@ Dates:
 
 Notices:
 - When `adjourn` returns, each party to each hearing that moved has had exactly one notice of its new date, or is in `unsent` because their notifier failed. Nobody else has had one.
-- Only `adjourn` and `resend` send notices, and never with less than the notice days to go. A notice has its hearing's title and date, the name that `add_party` was given, and the last date that its party was given.
+- Only `adjourn` and `resend` send notices, and never with less than the notice days to go, whatever date a party joined with. A notice has its hearing's title and date, the name that `add_party` was given, and the last date that its party was given.
 - A notice stays owed until it's delivered, and no longer. `resend` only sends what's owed, tries all of it that's in time, and returns every notice that's still owed afterward.
 - Each entry in `unsent` has the true dates of a notice that was owed, and a true reason why it wasn't sent.
-- Over any series of calls, no notice is delivered twice, and each gives a later date than any that its party has had for that hearing (proved.stet).
-- A party who joins a hearing is taken to know its present date, so they're owed nothing for earlier moves. Joining again changes nothing.
+- Over any series of calls on one Court, no notice is delivered twice, and each gives a later date than any that its party has had for that hearing (proved.stet).
+
+Joining and restarts:
+- A party who joins a hearing is taken to know the date that they joined with, or else its present date. Joining again changes nothing, and nobody else's notices change.
+- `join` refuses an unknown party, an unknown hearing, a date after the hearing's and a date that differs from the one that the party already has, in that order, and nothing else. A refusal changes nothing.
+- If a rebuilt Court has a hearing as it was, a party's `known_date` from the old Court is never refused when they first join it, and leaves them with the same last date, so they're owed the same notice or none (proved.stet). Rebuilding a whole Court is only tested.
 
 Every id that the package stores finds its hearing or party. No party is dropped or renamed, and `set_notifier` only refuses an unknown one.
 
 ## Where the proofs stop
 - They count a notice as delivered if `deliver`, in recipient.stet, returns without failing. What that function does is only tested. They say nothing of what a notifier really does, or whether it ever returns.
-- They take `today` on trust, and can't tell if an id came from another Court.
+- They take `today` and the date that a party joins with on trust, and can't tell if an id came from another Court.
 - They rely on Stet's own claims about dates, lists and `idmap`.
 
 ## What's only tested
@@ -211,9 +215,12 @@ tests/model.tests compares a Court with a slow model, over generated calendars a
 - A notice goes through its own party's latest notifier, once, and counts as delivered unless that fails or panics.
 - Notices go out in order of their new dates, and a notifier that fails isn't tried again for that notice in the same call.
 - `unsent` lists nothing twice and nothing that was delivered, and a notice that's too late has the right names.
+- A Court that's rebuilt at any step, with the same ids or others, goes on to make the same moves and send the same notices.
 - `link` gives the right reason for a refusal, and `:no_court_day` names a hearing that has none.
 
-Examples test that each `Weekday` is the day that it names, the refusals for unknown ids, a caller that's canceled while a notifier waits, and the wording of messages. test/large.stet times large cascades, and moving 100,000 hearings takes about 0.1 s. In a development build, `idmap`'s checks make filling a Court take quadratic time, about 2 s for 16,000 hearings.
+demo/restart.tests runs the restart example with crashes, disk faults and a power loss. No notice is lost, and a crash repeats only the one that was being sent. slow/importer.sh runs this page's examples in a program that adds the package.
+
+Examples test that each `Weekday` is the day that it names, the refusals for unknown ids, a caller that's canceled while a notifier waits, and the wording of messages. test/large.stet times large cascades, and moving 100,000 hearings takes about 0.1 s, as does rebuilding a Court that owes 100,000 notices and sending them. In a development build, `idmap`'s checks make filling a Court take quadratic time, about 2 s for 16,000 hearings.
 
 ## What's checked at run time
 A gap or a notice period that's negative panics where you pass it in.
