@@ -1,7 +1,7 @@
 # Notes
 
 ## Open questions about the spec
-- **May `Refusal` gain cases?** Programs that use the package are to work unchanged, and `join` is to have two more reasons for a refusal. They're cases of `Refusal`. Every existing call behaves as it did, but a program that matches on all of its cases with no `else` won't compile until it has arms for `:after_hearing` and `:not_as_given`. The alternative is to leave `join` alone, and give the date to a second method with a failure type of its own.
+None.
 
 ## Rules that must always hold
 1. No hearing is moved to a day when the court doesn't sit, or to a holiday.
@@ -10,8 +10,9 @@
 4. No hearing is moved earlier than its old date.
 5. Each party gets one notice for each of their hearings whose date changed, and no others. A notice that couldn't be sent stays owed until it is.
 6. An adjournment that's refused moves nothing and tells nobody.
-7. No hearing is put off for longer than the clerk's date, the gaps and the calendar force.
-8. A restart loses no notice and repeats none. A Court that's rebuilt from the same calendar, notice period, hearings, links, parties and last given dates makes the same moves and owes the same notices as the one before it.
+7. With no daily limit, no hearing is put off for longer than the clerk's date, the gaps, the calendar and the marked days force. With a limit and no gaps of 0, a hearing only passes over an otherwise usable day if that day ends up full.
+8. A restart loses no notice and repeats none. A Court that's rebuilt from the same calendar, notice period, hearings, links, parties, last given dates, marked days and limit makes the same moves and owes the same notices as the one before it. The order of recording matters only between hearings with the same title and date.
+9. No hearing is moved to a day that one of its parties can't attend, or that then holds more than the limit.
 
 ## Other rules
 - When a notifier fails, the hearings stay moved and the notice stays owed. It can be sent again while there's time. After that it's held back, and the clerk has to adjourn that hearing again.
@@ -22,13 +23,23 @@
 - Notice and gaps are in calendar days. With 14 days of notice, a notice that's sent on the 1st allows a hearing on the 15th.
 - There's one notice period for the whole court.
 - Sitting days are weekdays, dates or both.
-- Slack in a gap is used up first, so a dependent hearing doesn't move while its gap still holds.
+- Slack in a gap is used up first, so a dependent hearing doesn't move while its gaps still hold, even from a day that's marked or over the limit. None moves just to make room.
 - The clerk's date is never rolled forward to a court day. It's refused, and so is the date that the hearing already has.
-- If the clerk's date breaks several rules, the refusal gives the first of these: it isn't later, it isn't a court day, it leaves too little notice.
+- If the clerk's date breaks several rules, the refusal gives the first of these: it isn't later, it isn't a court day, it leaves too little notice, a party can't attend, the day has no room.
 - A link is refused if the listed dates don't keep its gap, or if it joins a hearing to itself. Linking the same two again keeps the longer gap.
-- A gap may be 0, which allows the same day. Hearings that are linked both ways with no gap move together.
-- A hearing can be recorded on any date, even a holiday, and stays there until something moves it.
-- A court day holds any number of hearings, and a party's clashes aren't looked for.
+- A gap may be 0, which allows the same day. Hearings that are linked both ways, or in a circle, move together. Their day, even if it's the clerk's, has to suit all their parties and have room for them all.
+- A hearing can be recorded on any date, even one that's a holiday or full, and stays there until something moves it. Any party can join it, even on a day that they can't attend.
+- A party may have several hearings on one day.
+- Marking, clearing and changing the limit move nothing and send nothing.
+- Marking, clearing and reading all refuse an unknown party. Marking and clearing then refuse a span that ends before it starts.
+- Marks belong to days, so spans that overlap or touch are read back as one, and clearing a day clears it however often it was marked.
+- Marking returns the party's hearings within the span, soonest first, and those on one day in the order that the party joined them.
+- Every hearing on a day counts toward the limit. One that leaves frees its place, even within the same adjournment.
+- Earlier days are filled first. When too many could come to a day, the adjourned hearing goes first. Then it's the earlier old date, then the title that sorts first, then the one recorded first, but none goes ahead of a hearing that it follows. Titles sort by their bytes, so "Z" is before "a".
+- Hearings that move together take the turn of the first of them. If they don't all fit they wait, and those behind them may take the places.
+- **Who's leaving a day, with a gap of 0:** a hearing counts as leaving its day for as long as any hearing that it follows is still waiting for a date. So the last of those can only come to that day if there's room both for itself and for every hearing that its coming would keep there. If there isn't, it waits and they leave, which may leave a place unused. The clerk's date is judged in the same way.
+- The next date only has to pass the checks on a clerk's date, so adjourning to it is still refused if a dependent hearing has no day left.
+- `Refusal` may gain reasons, and a program that lists them all then has to add the new ones.
 - Moves are listed, and their notices sent, in order of their new dates. `resend` keeps that order too.
 - A Court that's rebuilt in another order may order one day's moves and notices differently. If several hearings have no court day left, its refusal may name another of them.
 - Joining never sends a notice. A party who joins with no date is taken to know the hearing's. One who joins with an earlier date is owed a notice from it, just as if their notifier had failed.
