@@ -46,6 +46,8 @@ demo/main.stet also shows a refused date and a notifier that fails.
 | `add_party(name, notifier)`, `set_notifier(party, notifier)` | Stores a party's notifier, or replaces it. |
 | `join(party, hearing, known_date)` | Makes them a party to that hearing, and sends nothing. `known_date` is the last date that they were given. Leave it out if they know the present one. |
 | `known_date(hearing, party)` | Returns the last date that they were given, or none if they aren't a party to it or an id is unknown. |
+| `mark_days(party, first, last)` | Marks days when they can't attend, both ends included. Returns their hearings on those days, soonest first, for the clerk to adjourn. |
+| `clear_days(party, first, last)`, `marked_days(party)` | Clears any span of days, and returns the `Span`s that are marked, in order. |
 | `preview(hearing, new_date, today)` | Returns the moves that an adjournment would make. |
 | `adjourn(hearing, new_date, today)` | Makes the moves and sends the notices. |
 | `resend(today)` | Sends the notices that are still owed, and returns those that remain. |

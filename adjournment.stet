@@ -4,13 +4,14 @@ pub module
 
 must only panic explicitly
 
+import ./absences { Absences, are_in_order_and_apart, covers }
 import ./calendar
 import ./cascade { Adjournment }
 import ./notices {
   Parties, has_true_names, is_excused, is_never_ahead, is_owed, is_told_or_reported,
 }
 import ./recipient { deliver }
-import ./schedule { NewDates, Schedule, date_of }
+import ./schedule { NewDates, Schedule, date_of, is_soonest_first }
 
 import runs
 import time { Date, days_between }
@@ -18,6 +19,7 @@ import time { Date, days_between }
 pub type Calendar = calendar.Calendar
 pub type Days = calendar.Days
 pub type Weekday = calendar.Weekday
+pub type Span = absences.Span
 pub type Hearing = schedule.Hearing
 pub type HearingId = schedule.HearingId
 pub type Move = cascade.Move
@@ -41,6 +43,7 @@ pub unique type Court {
   pub readonly notice_days: Days,
   schedule: Schedule = Schedule.new(),
   parties: Parties = Parties.new(),
+  absences: Absences = Absences.new(),
 }
   claim @parties.known_dates.joins(@schedule.hearings, @parties.by_id)
 
@@ -52,6 +55,7 @@ pub unique type Court {
     identical(@calendar, old @calendar) and @notice_days == old @notice_days
   }
   claim every method except [link] { identical(@schedule.gaps, old @schedule.gaps) }
+  claim every method except [mark_days, clear_days] { identical(@absences, old @absences) }
   claim every method except [adjourn] {
     every id: HearingId {
       if (old self).hearing(id) is some(before) { @hearing(id) == before }
@@ -185,6 +189,73 @@ pub fn Court.join(edit self, party: PartyId, hearing: HearingId, known_date: Dat
 // is unknown. Give it to `join` to rebuild a Court that owes the same notices.
 pub fn Court.known_date(self, hearing: HearingId, party: PartyId) -> Date? {
   @parties.known_dates.get(hearing, party)
+}
+
+// Marks the days from `first` to `last`, both included, as days when `party` can't attend. It moves
+// nothing, and returns their hearings on those days, soonest first, for the clerk to adjourn.
+pub fn Court.mark_days(edit self, party: PartyId, first: Date, last: Date) -> List<HearingId>
+    fails Refusal {
+  claim if fails { identical(self, old self) }
+  claim if @span_refusal(party, first, last) is some(reason) {
+    fails refusal and refusal == reason
+  } else {
+    succeeds
+  }
+
+  claim every other: PartyId {
+    every date: Date {
+      @is_marked(other, date)
+        == ((old self).is_marked(other, date)
+          or (succeeds and other == party and first <= date <= last))
+    }
+  }
+
+  claim if succeeds {
+    every id: HearingId {
+      result.has(id)
+        == (@known_date(id, party) is not none
+          and @hearing(id) is some(listed)
+          and first <= listed.date <= last)
+    }
+  }
+
+  claim if succeeds { is_soonest_first(result, @schedule) }
+
+  span = @checked_span(party, first, last)
+  @absences.mark(party, span)
+  @schedule.within(span, @parties.known_dates.lefts_of(party))
+}
+
+// Lets `party` attend from `first` to `last`, however those days were marked.
+pub fn Court.clear_days(edit self, party: PartyId, first: Date, last: Date) fails Refusal {
+  claim if fails { identical(self, old self) }
+  claim if @span_refusal(party, first, last) is some(reason) {
+    fails refusal and refusal == reason
+  } else {
+    succeeds
+  }
+
+  claim every other: PartyId {
+    every date: Date {
+      @is_marked(other, date)
+        == ((old self).is_marked(other, date)
+          and not (succeeds and other == party and first <= date <= last))
+    }
+  }
+
+  @absences.clear(party, @checked_span(party, first, last))
+}
+
+// Returns the days when `party` can't attend, in order. Spans that overlap or touch come as one.
+pub fn Court.marked_days(self, party: PartyId) -> List<Span> fails Refusal {
+  claim if @party_name(party) is none { fails :unknown_party } else { succeeds }
+  claim if succeeds {
+    are_in_order_and_apart(result)
+      and every date: Date { covers(result, date) == @is_marked(party, date) }
+  }
+
+  if not @parties.by_id.has(party) { fail :unknown_party }
+  @absences.spans_of(party)
 }
 
 // Returns the moves that `adjourn` would make, in order of their new dates, and changes nothing.
@@ -328,6 +399,12 @@ pub fn Court.resend(edit self, today: Date) -> List<Unsent> uses tasks {
   @parties.notify(@schedule.hearings, untold, today, @notice_days)
 }
 
+fn Court.checked_span(self, party: PartyId, first: Date, last: Date) -> Span fails Refusal {
+  if not @parties.by_id.has(party) { fail :unknown_party }
+  if last < first { fail :ends_before_start }
+  Span { first, last }
+}
+
 fn Court.adjournment(self, hearing: HearingId, date: Date) -> Adjournment {
   Adjournment { schedule: @schedule, calendar: @calendar, hearing, date }
 }
@@ -355,6 +432,10 @@ fn list_moves(schedule: Schedule, new_dates: NewDates) -> List<Move> {
 }
 
 pub spec fn Court.party_name(self, party: PartyId) -> Text? { @parties.by_id.get(party)?.name }
+
+pub spec fn Court.is_marked(self, party: PartyId, date: Date) -> Bool {
+  @absences.is_marked(party, date)
+}
 
 spec fn records_deliveries(before: Court, after: Court) -> Bool {
   (every deliver(_, notice) returned _ {
@@ -386,6 +467,11 @@ spec fn Court.join_refusal(self, party: PartyId, hearing: HearingId, date: Date?
   if days_between(listed.date, given) > 0 { return :after_hearing(listed.date) }
   last = try @known_date(hearing, party)
   if given == last { none } else { :not_as_given(last) }
+}
+
+spec fn Court.span_refusal(self, party: PartyId, first: Date, last: Date) -> Refusal? {
+  if @party_name(party) is none { return :unknown_party }
+  if days_between(first, last) < 0 { :ends_before_start } else { none }
 }
 
 spec fn moves_in(outcome: Outcome) -> [Move] {

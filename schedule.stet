@@ -1,6 +1,7 @@
 // Hearings, their dates and the gaps that they have to keep. Nothing here sends a notice.
 import idmap { Id, IdMap, ManyToMany }
 import time { Date, days_between }
+import ./absences { Span }
 import ./calendar { Days }
 
 pub data Hearing { title: Text, date: Date }
@@ -21,6 +22,7 @@ pub type Refusal =
   | no_court_day(dependent: Hearing)
   | after_hearing(listed: Date)
   | not_as_given(known_date: Date)
+  | ends_before_start
 
 Refusal is Shown {
   fn text(self) -> Text {
@@ -38,6 +40,7 @@ Refusal is Shown {
       :after_hearing(listed) =>
         "a party can't have been given a date after {listed}, when the hearing is listed now"
       :not_as_given(known_date) => "the party has joined already, and was last given {known_date}"
+      :ends_before_start => "a span of days can't end before it starts"
     }
   }
 }
@@ -95,6 +98,21 @@ pub fn Schedule.link(edit self, predecessor: HearingId, dependent: HearingId, ga
   }
 }
 
+// Returns those of `ids` that are listed within `span`, soonest first.
+pub fn Schedule.within(self, span: Span, ids: [HearingId]) -> List<HearingId> {
+  proved require every id in ids { @hearings.has(id) }
+  claim every id: HearingId {
+    result.has(id) == (ids.has(id) and span.has(@hearings.at(id).date))
+  }
+
+  claim is_soonest_first(result, self)
+
+  within = ids.filter(id => span.has(@hearings.at(id).date))
+  var dated = within.map(id => (@hearings.at(id).date, id))
+  dated.sort_by(entry => entry.0)
+  dated.map(entry => entry.1)
+}
+
 // Moves the hearings all at once, since a gap may not hold until they have all moved.
 pub fn Schedule.move_all(edit self, new_dates: NewDates) {
   proved require every id, _ in new_dates { @hearings.has(id) }
@@ -122,6 +140,14 @@ pub fn Schedule.move_all(edit self, new_dates: NewDates) {
     }
 
     @hearings.at(moved).date = date
+  }
+}
+
+pub spec fn is_soonest_first(ids: [HearingId], schedule: Schedule) -> Bool {
+  every at in 1..ids.size {
+    schedule.hearings.get(ids[at - 1]) is some(first)
+      and schedule.hearings.get(ids[at]) is some(second)
+      and first.date <= second.date
   }
 }
 

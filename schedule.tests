@@ -55,6 +55,7 @@ test "each refusal tells the clerk why" {
       "a party can't have been given a date after 2027-03-22, when the hearing is listed now",
     ),
     (Refusal.not_as_given(march(8)), "the party has joined already, and was last given 2027-03-08"),
+    (Refusal.ends_before_start, "a span of days can't end before it starts"),
   )
 
   expect "{refusal}" == message
