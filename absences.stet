@@ -66,9 +66,25 @@ pub type Absences { by_party: Map<PartyId, Spans> = Map() }
 
 pub fn Absences.new() -> Absences { Absences {} }
 
-// Returns the span of marked days that keeps `party` away on `date`, or none if they can attend.
-pub fn Absences.around(self, party: PartyId, date: Date) -> Span? {
-  (try @by_party.get(party)).around(date)
+// A party who can't attend on some day, nor on any other up to and including `until`.
+pub data Absence { party: PartyId, until: Date }
+
+// Returns the first of `parties` who can't attend on `date`, or none if they all can.
+pub fn Absences.among(self, parties: [PartyId], date: Date) -> Absence? {
+  claim (result is none) == every party in parties { not @is_marked(party, date) }
+  claim if result is some(absence) {
+    parties.has(absence.party) and date <= absence.until and every day: Date {
+      if date <= day <= absence.until { @is_marked(absence.party, day) }
+    }
+  }
+
+  for party in parties {
+    if @by_party.get(party) is some(spans) and spans.around(date) is some(span) {
+      return Absence { party, until: span.last }
+    }
+  }
+
+  none
 }
 
 pub fn Absences.spans_of(self, party: PartyId) -> List<Span> {

@@ -7,6 +7,7 @@ must only panic explicitly
 import ./absences { Absences, are_in_order_and_apart, covers }
 import ./calendar
 import ./cascade { Adjournment }
+import ./links { move_together }
 import ./notices {
   Parties, has_true_names, is_excused, is_never_ahead, is_owed, is_told_or_reported,
 }
@@ -266,6 +267,11 @@ pub fn Court.preview(self, hearing: HearingId, new_date: Date, today: Date) -> L
   // A refusal gives the first rule that the clerk's date breaks.
   claim if @date_refusal(hearing, new_date, today) is some(reason) {
     fails refusal and refusal == reason
+  } else if @is_anyone_away(hearing, new_date) {
+    fails :cannot_attend(party, name)
+      and @is_needed(party, hearing)
+      and @is_marked(party, new_date)
+      and @party_name(party) == name
   } else {
     succeeds or fails :no_court_day(_)
   }
@@ -302,6 +308,17 @@ pub fn Court.adjourn(edit self, hearing: HearingId, new_date: Date, today: Date)
           or (days_between(before.date, after.date) > 0
             and @calendar.is_court_day(after.date)
             and days_between(today, after.date) >= @notice_days))
+    }
+  }
+
+  // No hearing is moved to a day that one of its parties can't attend.
+  claim every id: HearingId {
+    every party: PartyId {
+      if @hearing(id) is some(after)
+          and after.date != (old self).hearing(id)?.date
+          and @known_date(id, party) is not none {
+        not @is_marked(party, after.date)
+      }
     }
   }
 
@@ -406,7 +423,14 @@ fn Court.checked_span(self, party: PartyId, first: Date, last: Date) -> Span fai
 }
 
 fn Court.adjournment(self, hearing: HearingId, date: Date) -> Adjournment {
-  Adjournment { schedule: @schedule, calendar: @calendar, hearing, date }
+  Adjournment {
+    schedule: @schedule,
+    calendar: @calendar,
+    parties: @parties,
+    absences: @absences,
+    hearing,
+    date,
+  }
 }
 
 fn list_moves(schedule: Schedule, new_dates: NewDates) -> List<Move> {
@@ -458,6 +482,17 @@ spec fn Court.date_refusal(self, hearing: HearingId, new_date: Date, today: Date
   if not @calendar.is_court_day(new_date) { return :not_a_court_day }
   if days_between(today, new_date) < @notice_days { return :too_little_notice(@notice_days) }
   none
+}
+
+spec fn Court.is_anyone_away(self, hearing: HearingId, date: Date) -> Bool {
+  any party: PartyId { @is_needed(party, hearing) and @is_marked(party, date) }
+}
+
+// They're a party to `hearing`, or to one that moves together with it.
+spec fn Court.is_needed(self, party: PartyId, hearing: HearingId) -> Bool {
+  any id: HearingId {
+    move_together(@schedule, hearing, id) and @parties.known_dates.has(id, party)
+  }
 }
 
 spec fn Court.join_refusal(self, party: PartyId, hearing: HearingId, date: Date?) -> Refusal? {

@@ -1,7 +1,10 @@
 // Works out which hearings an adjournment pushes back, and how far. It changes nothing.
 part proofs/cascade
 
+import ./absences { Absences }
 import ./calendar { Calendar, Days }
+import ./links { circle_of, leads_to, move_together }
+import ./notices { Parties, PartyId }
 import ./schedule { HearingId, NewDates, Refusal, Schedule, are_gaps_kept, date_of, is_gap_kept }
 
 import time { Date, days_between }
@@ -10,6 +13,8 @@ import time { Date, days_between }
 pub data Adjournment {
   schedule: read Schedule,
   calendar: read Calendar,
+  parties: read Parties,
+  absences: read Absences,
   hearing: HearingId,
   date: Date,
 }
@@ -39,11 +44,38 @@ pub fn Adjournment.plan(self, today: Date, notice_days: Days) -> NewDates {
   if @date <= listed.date { fail Refusal.not_later(listed.date) }
   if not @calendar.is_court_day(@date) { fail Refusal.not_a_court_day }
   if days_between(today, @date) < notice_days { fail Refusal.too_little_notice(notice_days) }
+  if @absences.among(@parties.of(circle_of(@schedule, @hearing)), @date) is some(absence) {
+    fail Refusal.cannot_attend(absence.party, @parties.by_id.at(absence.party).name)
+  }
 
   reflow(self)
 }
 
-// Puts each hearing whose gap the adjournment breaks on the first court day that keeps its gaps.
+// Returns the first court day that's at least `days` after `start`, and that all of `parties` can
+// attend, or none if there isn't one.
+fn Adjournment.first_usable_day(self, parties: [PartyId], start: Date, days: Days) -> Date? {
+  claim if result is some(found) {
+    @suits(parties, found) and days_between(start, found) >= days
+  }
+
+  claim every date: Date {
+    if @suits(parties, date) and days_between(start, date) >= days {
+      result is some(found) and days_between(found, date) >= 0
+    }
+  }
+
+  var date = try @calendar.first_court_day(start, days)
+  while @absences.among(parties, date) is some(absence) {
+    decreases days_between(date, Date { year: 9999, month: 12, day: 31 })
+
+    date = try @calendar.first_court_day(absence.until, 1)
+  }
+
+  date
+}
+
+// Puts each hearing whose gap the adjournment breaks on the first court day that keeps its gaps,
+// and that its parties can attend.
 fn reflow(adjournment: Adjournment) -> NewDates {
   proved require adjournment.can_move(adjournment.hearing, adjournment.date)
   claim succeeds or fails :no_court_day(_)
@@ -108,7 +140,8 @@ fn Cascade.push_dependents(edit self, adjournment: Adjournment, move: Move) {
     if days_between(move.new_date, @new_dates.get(dependent) else listed.date) >= gap { continue }
 
     proof dependent_must_wait(adjournment, @new_dates, move, dependent)
-    new_date = adjournment.calendar.first_court_day(move.new_date, gap)
+    parties = adjournment.parties.known_dates.rights_of(dependent)
+    new_date = adjournment.first_usable_day(parties, move.new_date, gap)
       else fail Refusal.no_court_day(listed)
     spec before = @new_dates
     @postpone(schedule, dependent, new_date)
@@ -133,13 +166,14 @@ fn Cascade.postpone(edit self, schedule: Schedule, hearing: HearingId, new_date:
 
 // Any order gives the same dates, but this one follows each link just once. The old dates keep
 // every gap, so they put predecessors first. Hearings that shared a day can only push each other to
-// the same new date, so among those, the one that has been pushed furthest is final.
+// the same new date, so among those, the one that has been pushed furthest is final. Only a marked
+// day can push one of them further, and then its links are followed again.
 fn settles_first(a: Move, b: Move) -> Bool {
   if a.old_date == b.old_date { a.new_date > b.new_date } else { a.old_date < b.old_date }
 }
 
-// The adjourned hearing is on the clerk's date, every move is to a later court day, and every gap
-// is kept.
+// The adjourned hearing is on the clerk's date, every move is to a later court day that its parties
+// can attend, and every gap is kept.
 pub spec fn Adjournment.allows(self, new_dates: NewDates) -> Bool {
   new_dates.get(@hearing) == @date
     and (every id: HearingId {
@@ -152,6 +186,17 @@ pub spec fn Adjournment.can_move(self, id: HearingId, date: Date) -> Bool {
   @schedule.hearings.has(id)
     and days_between(@schedule.hearings.at(id).date, date) > 0
     and @calendar.is_court_day(date)
+    and @can_attend(id, date)
+}
+
+pub spec fn Adjournment.can_attend(self, id: HearingId, date: Date) -> Bool {
+  every party: PartyId {
+    if @parties.known_dates.has(id, party) { not @absences.is_marked(party, date) }
+  }
+}
+
+spec fn Adjournment.suits(self, parties: [PartyId], date: Date) -> Bool {
+  @calendar.is_court_day(date) and every party in parties { not @absences.is_marked(party, date) }
 }
 
 pub spec fn is_no_later(new_dates: NewDates, other: NewDates) -> Bool {

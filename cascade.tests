@@ -14,7 +14,9 @@ fn days_after(days: [Int], links: [(Int, Int, Int)], day: Int, calendar: Calenda
     schedule.link(ids[predecessor], ids[dependent], gap)
   }
 
-  new_dates = reflow(Adjournment { schedule, calendar, hearing: ids[0], date: march(day) })
+  (parties, absences) = (Parties.new(), Absences.new())
+  new_dates =
+    reflow(Adjournment { schedule, calendar, parties, absences, hearing: ids[0], date: march(day) })
   ids.map(id => days_between(march(0), new_dates.get(id) else schedule.hearings.at(id).date))
 }
 

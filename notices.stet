@@ -73,6 +73,17 @@ pub fn Parties.join(edit self, party: PartyId, hearing: HearingId, known_date: D
   _ = @known_dates.add(hearing, party, known_date)
 }
 
+// Returns everyone who's a party to any of `hearings`, once.
+pub fn Parties.of(self, hearings: [HearingId]) -> List<PartyId> {
+  claim every party: PartyId {
+    result.has(party) == any hearing in hearings { @known_dates.has(hearing, party) }
+  }
+
+  var parties = Set<PartyId>()
+  for hearing in hearings { parties.extend(@known_dates.rights_of(hearing)) }
+  parties.into_list()
+}
+
 // Returns the hearings that some party hasn't been told the date of, soonest first.
 pub fn Parties.untold_hearings(self, hearings: IdMap<Hearing>) -> List<HearingId> {
   claim every id in result { hearings.has(id) }

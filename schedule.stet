@@ -3,6 +3,7 @@ import idmap { Id, IdMap, ManyToMany }
 import time { Date, days_between }
 import ./absences { Span }
 import ./calendar { Days }
+import ./notices { PartyId }
 
 pub data Hearing { title: Text, date: Date }
 pub type HearingId = Id<Hearing>
@@ -23,6 +24,7 @@ pub type Refusal =
   | after_hearing(listed: Date)
   | not_as_given(known_date: Date)
   | ends_before_start
+  | cannot_attend(party: PartyId, name: Text)
 
 Refusal is Shown {
   fn text(self) -> Text {
@@ -41,6 +43,7 @@ Refusal is Shown {
         "a party can't have been given a date after {listed}, when the hearing is listed now"
       :not_as_given(known_date) => "the party has joined already, and was last given {known_date}"
       :ends_before_start => "a span of days can't end before it starts"
+      :cannot_attend(_, name) => "{name} can't attend on that day"
     }
   }
 }

@@ -1,4 +1,5 @@
 import ./dates { march }
+import ./recipient { Party }
 
 fn Schedule.list(edit self, day: Int) -> HearingId {
   @add(Hearing { title: "day {day}", date: march(day) })
@@ -56,6 +57,10 @@ test "each refusal tells the clerk why" {
     ),
     (Refusal.not_as_given(march(8)), "the party has joined already, and was last given 2027-03-08"),
     (Refusal.ends_before_start, "a span of days can't end before it starts"),
+    (
+      Refusal.cannot_attend(Id.from_number<Party>(1), "Probation"),
+      "Probation can't attend on that day",
+    ),
   )
 
   expect "{refusal}" == message

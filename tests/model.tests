@@ -35,6 +35,7 @@ data Setup {
   days: [FewDays; 5],
   gaps: [[FewDays; 5]; 5],
   is_party: [[Bool; 3]; 5],
+  marks: List<(PartyNumber, Day)>,
 }
 
 type Step =
@@ -49,6 +50,8 @@ type Step =
   | join(PartyNumber, HearingNumber)
   | join_with_date(PartyNumber, HearingNumber, days_back: FewDays)
   | set_notifier(PartyNumber)
+  | mark(PartyNumber, Day, length: FewDays)
+  | clear(PartyNumber, Day, length: FewDays)
   | restart(is_reversed: Bool)
 
 // A hearing, a party, the old day and the new day.
@@ -60,6 +63,7 @@ type Model {
   links: List<Link> = [],
   addresses: List<Text> = [],
   hearings_and_parties: Set<(Int, Int)> = Set(),
+  parties_and_marked_days: Set<(Int, Int)> = Set(),
   today: Int = 0,
   down: Set<Text> = Set(),
   garbled: Set<Text> = Set(),
@@ -113,6 +117,34 @@ fn Model.date_refusal(self, hearing: Int, day: Int) -> Refusal? {
   none
 }
 
+// The hearing, and all that follow it through any number of links.
+fn Model.followers(self, hearing: Int) -> Set<Int> {
+  var found = Set.of([hearing])
+  while @links.first_where(it => found.has(it.predecessor) and not found.has(it.dependent))
+      is some(link) {
+    found.add(link.dependent)
+  }
+
+  found
+}
+
+fn Model.circle(self, hearing: Int) -> List<Int> {
+  @followers(hearing).keys().filter(other => @followers(other).has(hearing))
+}
+
+// The parties to `hearings` who can't attend on `day`.
+fn Model.absent(self, hearings: [Int], day: Int) -> List<Int> {
+  @hearings_and_parties.keys()
+    .filter(
+      ((hearing, party)) => hearings.has(hearing) and @parties_and_marked_days.has((party, day))
+    )
+    .map(it => it.1)
+}
+
+fn Model.is_usable(self, hearings: [Int], day: Int) -> Bool {
+  @is_court_day(day) and @absent(hearings, day).is_empty()
+}
+
 fn Model.link(edit self, link: Link) -> Refusal? {
   if link.predecessor == link.dependent { return :follows_itself }
   days_apart = @days[link.dependent] - @days[link.predecessor]
@@ -137,14 +169,14 @@ fn Model.join_with_date(edit self, party: Int, hearing: Int, day: Int) -> Refusa
   none
 }
 
-// Moves one hearing by one court day at a time, until no link is broken. One that has no court day
+// Moves one hearing by one usable day at a time, until no link is broken. One that has no such day
 // left ends up past the end of the calendar.
 fn Model.days_after(self, hearing: Int, day: Int) -> List<Int> {
   var days = copy @days
   days[hearing] = day
   while @links.first_where(it => days[it.dependent] - days[it.predecessor] < it.gap) is some(link) {
     var next = days[link.dependent] + 1
-    while not @is_court_day(next) and not @setup.is_past_the_end(next) { next += 1 }
+    while not @is_usable([link.dependent], next) and not @setup.is_past_the_end(next) { next += 1 }
     days[link.dependent] = next
   }
 
@@ -227,6 +259,7 @@ fn Pair.new(setup: Setup) -> Pair {
     }
   }
 
+  for (party, day) in setup.marks { pair.mark(party % 3, day, day) }
   for predecessor in 0..5 {
     for dependent in 0..5 {
       pair.link(Link { predecessor, dependent, gap: setup.gaps[predecessor][dependent] })
@@ -262,6 +295,29 @@ fn Pair.join_with_date(edit self, party: Int, hearing: Int, day: Int) {
   date = @model.setup.date(day)
   expect refusal_of(() => @court.join(@parties[party], @hearings[hearing], date))
     == @model.join_with_date(party, hearing, day)
+}
+
+fn Pair.mark(edit self, party: Int, first: Int, last: Int) {
+  (start, end) = (@model.setup.date(first), @model.setup.date(last))
+  if last < first {
+    expect @court.mark_days(@parties[party], start, end) fails :ends_before_start
+    return
+  }
+
+  for day in first..=last { @model.parties_and_marked_days.add((party, day)) }
+  clashes = @court.mark_days(@parties[party], start, end)
+    .map(id => @hearings.find(id) else panic("it's one of the hearings"))
+  expect clashes.map(number => @model.days[number]).is_sorted()
+  expect clashes.sorted() == @model.numbers().filter(number => {
+    @model.hearings_and_parties.has((number, party)) and first <= @model.days[number] <= last
+  })
+}
+
+fn Pair.clear(edit self, party: Int, first: Int, last: Int) {
+  setup = @model.setup
+  expect refusal_of(() => @court.clear_days(@parties[party], setup.date(first), setup.date(last)))
+    == if last < first { Refusal.ends_before_start } else { none }
+  for day in first..=last { @model.parties_and_marked_days.swap_remove((party, day)) }
 }
 
 fn Pair.set_notifier(edit self, party: Int) {
@@ -301,6 +357,10 @@ fn Pair.restart(edit self, is_reversed: Bool) {
   for party in numbers_below(parties.size, is_reversed) {
     address = @model.addresses[party]
     parties[party] = court.add_party("{party}", notice => post_to(address, notice))
+    for span in @court.marked_days(@parties[party]) {
+      _ = court.mark_days(parties[party], span.first, span.last)
+    }
+
     for hearing in 0..hearings.size {
       if @court.known_date(@hearings[hearing], @parties[party]) is some(known_date) {
         court.join(parties[party], hearings[hearing], known_date)
@@ -325,6 +385,14 @@ fn Pair.adjourn(edit self, hearing: Int, day: Int) {
   if @model.date_refusal(hearing, day) is some(refusal) {
     expect preview_refusal == refusal
     expect refusal_of(() => { _ = @court.adjourn(id, date, today) }) == refusal
+    return
+  }
+
+  // If several parties can't attend, the refusal may name any of them.
+  absent = @model.absent(@model.circle(hearing), day)
+  if not absent.is_empty() {
+    expect absent.any(party => preview_refusal == Refusal.cannot_attend(@parties[party], "{party}"))
+    expect refusal_of(() => { _ = @court.adjourn(id, date, today) }) == preview_refusal
     return
   }
 
@@ -389,6 +457,10 @@ fn Pair.take_step(edit self, step: Step) {
       @join_with_date(party % party_count, hearing, day)
     }
     :set_notifier(party) => @set_notifier(party % party_count)
+    :mark(party, first, length) =>
+      @mark(party % party_count, first, @model.setup.at_most_last(first + length - 1))
+    :clear(party, first, length) =>
+      @clear(party % party_count, first, @model.setup.at_most_last(first + length - 1))
     :restart(is_reversed) => @restart(is_reversed)
   }
 }
@@ -404,6 +476,15 @@ fn Pair.expect_agreement(self, sent_before: Size) {
         == @model.known_day(number, party).map(day => setup.date(day))
     }
   }
+
+  var marked = List<(Int, Int)>()
+  for party, party_id in @parties {
+    for span in @court.marked_days(party_id) {
+      for day in setup.day_of(span.first)..=setup.day_of(span.last) { marked.push((party, day)) }
+    }
+  }
+
+  expect marked == @model.parties_and_marked_days.keys().sorted()
 
   sent = Post.sent.map(
     ((address, notice)) => (setup.letter_of(notice), address, setup.day_of(notice.issued_on))

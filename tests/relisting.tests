@@ -2,7 +2,7 @@
 import ../dates { march }
 import ../post { FakePost, Post, post_to }
 
-import adjournment { Calendar, Court, HearingId, Party, PartyId, Span, session }
+import adjournment { Calendar, Court, Hearing, HearingId, Party, PartyId, Refusal, Span, session }
 import idmap { Id }
 import time
 
@@ -69,6 +69,17 @@ fn Listing.has_moved_or_sent_nothing(self) -> Bool {
     and Post.send.calls.is_empty()
 }
 
+// Returns why Trial can't be adjourned to `day`, which its preview has to say too.
+fn Listing.refusal(edit self, day: Int) -> Refusal {
+  _ = @court.adjourn(@trial, march(day), today: march(1)) catch refusal {
+    expect @court.preview(@trial, march(day), today: march(1)) fails previewed
+      and previewed == refusal
+    return refusal
+  }
+
+  panic("the adjournment wasn't refused")
+}
+
 fn span(first: Int, last: Int) -> Span { Span { first: march(first), last: march(last) } }
 
 test "marking returns the hearings in the span, and a hearing whose gap holds stays in it" {
@@ -111,5 +122,59 @@ test "an unknown party is refused, and then a span that ends before it starts" {
     expect listing.court.clear_days(unknown, march(9), march(8)) fails :unknown_party
     expect listing.court.marked_days(unknown) fails :unknown_party
     expect listing.court.clear_days(listing.defence, march(9), march(8)) fails :ends_before_start
+  })
+}
+
+test "a dependent hearing passes over the days that any of its parties can't attend" {
+  session(() => {
+    var listing = Listing.new()
+    listing.mark(listing.probation, 29, 30)
+    listing.mark(listing.defence, 31, 32)
+    expect listing.adjourn_trial(22) == [("Trial", 22), ("Sentencing", 33)]
+  })
+
+  expect Post.sent.map(((address, notice)) => "{address}: {notice}") == [
+    "Defence: Trial has moved from 2027-03-08 to 2027-03-22",
+    "Defence: Sentencing has moved from 2027-03-15 to 2027-04-02",
+    "Probation: Sentencing has moved from 2027-03-15 to 2027-04-02",
+  ]
+}
+
+test "the clerk's date is refused while a party can't attend, after the other checks" {
+  session(() => {
+    var listing = Listing.new()
+    listing.mark(listing.defence, 22, 24)
+    listing.mark(listing.defence, 24, 27)
+    expect listing.refusal(22) == :cannot_attend(listing.defence, "Defence")
+    expect listing.refusal(27) == :not_a_court_day
+    expect listing.has_moved_or_sent_nothing()
+
+    listing.court.clear_days(listing.defence, march(24), march(24))
+    expect listing.adjourn_trial(24) == [("Trial", 24), ("Sentencing", 31)]
+  })
+}
+
+test "an adjournment is refused if a dependent hearing's last court day is marked" {
+  session(() => {
+    sitting_dates = [march(8), march(15), march(22), march(29)]
+    var listing = Listing.new(Calendar.new([], holidays: [], sitting_dates))
+    listing.mark(listing.probation, 29, 29)
+    expect listing.refusal(22) == :no_court_day(Hearing { title: "Sentencing", date: march(15) })
+    expect listing.has_moved_or_sent_nothing()
+  })
+}
+
+test "the clerk's date has to suit a whole circle, but not a hearing that only follows it" {
+  session(() => {
+    var listing = Listing.new()
+    second = listing.add_after(listing.trial, gap: 0, "Second trial", 8)
+    third = listing.add_after(second, gap: 0, "Third trial", 8)
+    listing.court.join(listing.probation, second)
+    listing.mark(listing.probation, 22, 22)
+    expect listing.court.preview(listing.trial, march(22), today: march(1)).map(it => it.new_date)
+      == [march(22), march(23), march(23), march(29)]
+
+    listing.court.link(third, listing.trial, gap: 0)
+    expect listing.refusal(22) == :cannot_attend(listing.probation, "Probation")
   })
 }
