@@ -5,6 +5,7 @@ pub module
 must only panic explicitly
 
 import ./absences { Absences, are_in_order_and_apart, covers }
+import ./backlog
 import ./calendar
 import ./cascade { Adjournment }
 import ./links { move_together }
@@ -20,6 +21,7 @@ import time { Date, days_between }
 pub type Calendar = calendar.Calendar
 pub type Days = calendar.Days
 pub type Weekday = calendar.Weekday
+pub type DailyLimit = backlog.DailyLimit
 pub type Span = absences.Span
 pub type Hearing = schedule.Hearing
 pub type HearingId = schedule.HearingId
@@ -42,6 +44,7 @@ pub type Outcome =
 pub unique type Court {
   pub readonly calendar: Calendar,
   pub readonly notice_days: Days,
+  pub readonly daily_limit: DailyLimit? = none,
   schedule: Schedule = Schedule.new(),
   parties: Parties = Parties.new(),
   absences: Absences = Absences.new(),
@@ -57,6 +60,7 @@ pub unique type Court {
   }
   claim every method except [link] { identical(@schedule.gaps, old @schedule.gaps) }
   claim every method except [mark_days, clear_days] { identical(@absences, old @absences) }
+  claim every method except [set_daily_limit] { @daily_limit == old @daily_limit }
   claim every method except [adjourn] {
     every id: HearingId {
       if (old self).hearing(id) is some(before) { @hearing(id) == before }
@@ -94,6 +98,7 @@ pub fn session<R: Owned, E>(work: scope fn() -> R fails E) -> R fails E { runs.k
 // `notice_days` is the statutory minimum from the day that a notice is sent to its hearing.
 pub fn Court.new(take calendar: Calendar, notice_days: Days) -> Court {
   claim identical(result.calendar, calendar) and result.notice_days == notice_days
+  claim result.daily_limit is none
 
   Court { calendar, notice_days }
 }
@@ -259,6 +264,14 @@ pub fn Court.marked_days(self, party: PartyId) -> List<Span> fails Refusal {
   @absences.spans_of(party)
 }
 
+// Limits how many hearings a day may hold once any has been moved to it, or removes the limit if
+// it's none. It moves nothing, even from a day that's over the limit.
+pub fn Court.set_daily_limit(edit self, limit: DailyLimit?) {
+  claim @daily_limit == limit
+
+  @daily_limit = limit
+}
+
 // Returns the moves that `adjourn` would make, in order of their new dates, and changes nothing.
 pub fn Court.preview(self, hearing: HearingId, new_date: Date, today: Date) -> List<Move>
     fails Refusal {
@@ -273,7 +286,7 @@ pub fn Court.preview(self, hearing: HearingId, new_date: Date, today: Date) -> L
       and @is_marked(party, new_date)
       and @party_name(party) == name
   } else {
-    succeeds or fails :no_court_day(_)
+    succeeds or fails :no_court_day(_) or (fails :no_room(limit) and @daily_limit == limit)
   }
 
   list_moves(@schedule, @adjournment(hearing, new_date).plan(today, @notice_days))
@@ -322,9 +335,11 @@ pub fn Court.adjourn(edit self, hearing: HearingId, new_date: Date, today: Date)
     }
   }
 
-  // If any dates would keep the rules, it succeeds, and puts no hearing later than they would.
+  // With no limit, it succeeds if any dates would keep the rules, and puts no hearing later than
+  // they would.
   claim every other: NewDates {
-    if (old self).adjournment(hearing, new_date).allows(other)
+    if @daily_limit is none
+        and (old self).adjournment(hearing, new_date).allows(other)
         and days_between(today, new_date) >= @notice_days {
       succeeds and every id: HearingId {
         if @hearing(id) is some(after) {
@@ -428,6 +443,7 @@ fn Court.adjournment(self, hearing: HearingId, date: Date) -> Adjournment {
     calendar: @calendar,
     parties: @parties,
     absences: @absences,
+    daily_limit: @daily_limit,
     hearing,
     date,
   }

@@ -2,6 +2,7 @@
 part proofs/cascade
 
 import ./absences { Absences }
+import ./backlog { Backlog, DailyLimit }
 import ./calendar { Calendar, Days }
 import ./links { circle_of, leads_to, move_together }
 import ./notices { Parties, PartyId }
@@ -15,6 +16,7 @@ pub data Adjournment {
   calendar: read Calendar,
   parties: read Parties,
   absences: read Absences,
+  daily_limit: DailyLimit?,
   hearing: HearingId,
   date: Date,
 }
@@ -35,7 +37,7 @@ pub fn Adjournment.plan(self, today: Date, notice_days: Days) -> NewDates {
   }
 
   claim every other: NewDates {
-    if @allows(other) and days_between(today, @date) >= notice_days {
+    if @daily_limit is none and @allows(other) and days_between(today, @date) >= notice_days {
       succeeds and is_no_later(result, other)
     }
   }
@@ -48,7 +50,10 @@ pub fn Adjournment.plan(self, today: Date, notice_days: Days) -> NewDates {
     fail Refusal.cannot_attend(absence.party, @parties.by_id.at(absence.party).name)
   }
 
-  reflow(self)
+  limit = @daily_limit else return reflow(self)
+  backlog = Backlog.new(self, limit)
+  if not backlog.has_room_on(@date) { fail Refusal.no_room(limit) }
+  backlog.fill_days(self)
 }
 
 // Returns the first court day that's at least `days` after `start`, and that all of `parties` can
@@ -75,7 +80,7 @@ fn Adjournment.first_usable_day(self, parties: [PartyId], start: Date, days: Day
 }
 
 // Puts each hearing whose gap the adjournment breaks on the first court day that keeps its gaps,
-// and that its parties can attend.
+// and that its parties can attend. This is all that it takes when there's no daily limit.
 fn reflow(adjournment: Adjournment) -> NewDates {
   proved require adjournment.can_move(adjournment.hearing, adjournment.date)
   claim succeeds or fails :no_court_day(_)

@@ -15,8 +15,16 @@ fn days_after(days: [Int], links: [(Int, Int, Int)], day: Int, calendar: Calenda
   }
 
   (parties, absences) = (Parties.new(), Absences.new())
-  new_dates =
-    reflow(Adjournment { schedule, calendar, parties, absences, hearing: ids[0], date: march(day) })
+  new_dates = reflow(Adjournment {
+    schedule,
+    calendar,
+    parties,
+    absences,
+    daily_limit: none,
+    hearing: ids[0],
+    date: march(day),
+  })
+
   ids.map(id => days_between(march(0), new_dates.get(id) else schedule.hearings.at(id).date))
 }
 

@@ -1,6 +1,8 @@
 // Which hearings follow which, through any number of links.
 import ./schedule { HearingId, Schedule }
 
+import graph
+
 type Direction = dependents | predecessors
 
 // Returns `hearing`, and then the hearings that are linked with it both ways or in a circle. They
@@ -12,6 +14,15 @@ pub fn circle_of(schedule: Schedule, hearing: HearingId) -> List<HearingId> {
   date = schedule.hearings.at(hearing).date
   followers = reach(schedule, hearing, :dependents, id => schedule.hearings.get(id)?.date == date)
   reach(schedule, hearing, :predecessors, id => followers.has(id)).into_list()
+}
+
+// Returns `hearing` and all that follow it, in their circles. Most are a circle of one.
+pub fn circles_from(schedule: Schedule, hearing: HearingId) -> List<List<HearingId>> {
+  proved require schedule.hearings.has(hearing)
+
+  followers = reach(schedule, hearing, :dependents, _ => true).into_list()
+  links = followers.flat_map(id => schedule.gaps.rights_of(id).map(dependent => (id, dependent)))
+  graph.strongly_connected_components(followers, links)
 }
 
 // Returns `start` and all that its links lead to, without passing through an unwanted hearing.

@@ -25,6 +25,7 @@ pub type Refusal =
   | not_as_given(known_date: Date)
   | ends_before_start
   | cannot_attend(party: PartyId, name: Text)
+  | no_room(daily_limit: Int)
 
 Refusal is Shown {
   fn text(self) -> Text {
@@ -44,6 +45,8 @@ Refusal is Shown {
       :not_as_given(known_date) => "the party has joined already, and was last given {known_date}"
       :ends_before_start => "a span of days can't end before it starts"
       :cannot_attend(_, name) => "{name} can't attend on that day"
+      :no_room(daily_limit) =>
+        "that day has no room, with a limit of {daily_limit.with_noun("hearing", "hearings")} a day"
     }
   }
 }

@@ -61,6 +61,7 @@ test "each refusal tells the clerk why" {
       Refusal.cannot_attend(Id.from_number<Party>(1), "Probation"),
       "Probation can't attend on that day",
     ),
+    (Refusal.no_room(2), "that day has no room, with a limit of 2 hearings a day"),
   )
 
   expect "{refusal}" == message

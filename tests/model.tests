@@ -5,6 +5,8 @@ import ../post { FakePost, Post, panic_reason, post_to }
 import adjournment {
   Calendar, Court, Hearing, HearingId, Notice, Obstacle, PartyId, Refusal, Unsent, Weekday, session,
 }
+import arrays
+import random
 import sim
 import time { Date, days_between }
 
@@ -16,6 +18,7 @@ type HearingNumber = Int where 0 <= it < 8
 type PartyNumber = Int where 0 <= it < 5
 type FewDays = Int where 0 <= it <= 9
 type Day = Int where 1 <= it <= 40
+type SmallLimit = Int where 1 <= it <= 3
 
 data Link { predecessor: Int, dependent: Int, gap: FewDays }
 
@@ -52,6 +55,7 @@ type Step =
   | set_notifier(PartyNumber)
   | mark(PartyNumber, Day, length: FewDays)
   | clear(PartyNumber, Day, length: FewDays)
+  | set_limit(SmallLimit?)
   | restart(is_reversed: Bool)
 
 // A hearing, a party, the old day and the new day.
@@ -64,6 +68,7 @@ type Model {
   addresses: List<Text> = [],
   hearings_and_parties: Set<(Int, Int)> = Set(),
   parties_and_marked_days: Set<(Int, Int)> = Set(),
+  limit: SmallLimit? = none,
   today: Int = 0,
   down: Set<Text> = Set(),
   garbled: Set<Text> = Set(),
@@ -172,6 +177,7 @@ fn Model.join_with_date(edit self, party: Int, hearing: Int, day: Int) -> Refusa
 // Moves one hearing by one usable day at a time, until no link is broken. One that has no such day
 // left ends up past the end of the calendar.
 fn Model.days_after(self, hearing: Int, day: Int) -> List<Int> {
+  if @limit is some(limit) { return @days_within(limit, hearing, day) }
   var days = copy @days
   days[hearing] = day
   while @links.first_where(it => days[it.dependent] - days[it.predecessor] < it.gap) is some(link) {
@@ -181,6 +187,82 @@ fn Model.days_after(self, hearing: Int, day: Int) -> List<Int> {
   }
 
   days
+}
+
+// The day of a hearing that has to move, and hasn't been given a place.
+const no_day = 1_000_000
+
+// Where the hearings stand once those in `places` have moved. The rest stay while their gaps hold.
+fn Model.days_with(self, places: Map<Int, Int>) -> List<Int> {
+  var days = @numbers().map(number => places.get(number) else @days[number])
+  while @links.first_where(link => breaks(days, link) and not places.has(link.dependent))
+      is some(link) {
+    days[link.dependent] = no_day
+  }
+
+  days
+}
+
+fn breaks(days: [Int], link: Link) -> Bool {
+  days[link.dependent] != no_day and days[link.dependent] - days[link.predecessor] < link.gap
+}
+
+// Returns `places` with the hearing's circle on `day`, or none if that would break any rule.
+fn Model.place(
+  self,
+  take places: Map<Int, Int>,
+  hearing: Int,
+  day: Int,
+  limit: Int,
+) -> Map<Int, Int>? {
+  circle = @circle(hearing)
+  for number in circle { places[number] = day }
+  days = @days_with(places)
+  if not @is_usable(circle, day) or @links.any(link => breaks(days, link)) { return none }
+  if days.count(it => it == day) > limit { none } else { places }
+}
+
+// Gives each day in turn to the first hearing that can take it, until none can. It stops when the
+// calendar ends, or when all that are left are held up by a circle that's too large for any day.
+fn Model.days_within(self, limit: Int, hearing: Int, clerks_day: Int) -> List<Int> {
+  in_turn = @numbers().sorted_by(number => (@days[number], @hearing(number).title, number))
+  var places = @place(Map(), hearing, clerks_day, limit) else panic("the clerk's date was checked")
+  var day = clerks_day
+  loop {
+    days = @days_with(places)
+    waiting = in_turn.filter(number => days[number] == no_day)
+    too_large = waiting.filter(number => @circle(number).size > limit)
+    if @setup.is_past_the_end(day)
+        or waiting.all(number => too_large.any(it => @followers(it).has(number))) {
+      return days
+    }
+
+    if waiting.filter_map(number => @place(places, number, day, limit)).first() is some(next) {
+      places = next
+    } else {
+      day += 1
+    }
+  }
+}
+
+// Checks the rules that must always hold against `days`, without regard to how they were chosen.
+fn Model.expect_rules_kept(self, adjourned: Int, days: [Int]) {
+  expect @links.all(link => days[link.dependent] - days[link.predecessor] >= link.gap)
+  for number, day in days {
+    if day == @days[number] { continue }
+    expect day > @days[number] and @is_usable([number], day)
+    if @limit is some(limit) { expect days.count(it => it == day) <= limit }
+    if number == adjourned or @links.any(link => link.gap == 0) { continue }
+
+    links = @links.filter(link => link.dependent == number)
+    earliest =
+      links.map(link => days[link.predecessor] + link.gap).max() else panic("it follows one")
+    expect earliest > @days[number]
+    for passed in earliest..day {
+      expect not @is_usable([number], passed)
+        or (@limit is some(limit) and days.count(it => it == passed) >= limit)
+    }
+  }
 }
 
 // Returns the hearings that moved.
@@ -320,6 +402,11 @@ fn Pair.clear(edit self, party: Int, first: Int, last: Int) {
   for day in first..=last { @model.parties_and_marked_days.swap_remove((party, day)) }
 }
 
+fn Pair.set_limit(edit self, limit: SmallLimit?) {
+  @court.set_daily_limit(limit)
+  @model.limit = limit
+}
+
 fn Pair.set_notifier(edit self, party: Int) {
   address = "care of {@model.addresses[party]}"
   @court.set_notifier(@parties[party], notice => post_to(address, notice))
@@ -343,6 +430,7 @@ fn Pair.toggle_panic(edit self, party: Int) {
 // reverse order, the hearings and parties get other ids.
 fn Pair.restart(edit self, is_reversed: Bool) {
   var court = Court.new(@court.calendar, @court.notice_days)
+  court.set_daily_limit(@court.daily_limit)
   var hearings = copy @hearings, parties = copy @parties
   for number in numbers_below(hearings.size, is_reversed) {
     listed = @court.hearing(@hearings[number]) else panic("no hearing is lost")
@@ -396,15 +484,23 @@ fn Pair.adjourn(edit self, hearing: Int, day: Int) {
     return
   }
 
+  if @model.limit is some(limit) and @model.place(Map(), hearing, day, limit) is none {
+    expect preview_refusal == Refusal.no_room(limit)
+    expect refusal_of(() => { _ = @court.adjourn(id, date, today) }) == preview_refusal
+    return
+  }
+
   // If several hearings have no court day left, the refusal may name any of them.
   days = @model.days_after(hearing, day)
-  stranded = @model.numbers().filter(number => @model.setup.is_past_the_end(days[number]))
+  stranded = @model.numbers()
+    .filter(number => days[number] == no_day or @model.setup.is_past_the_end(days[number]))
   if not stranded.is_empty() {
     expect stranded.any(number => preview_refusal == Refusal.no_court_day(@model.hearing(number)))
     expect refusal_of(() => { _ = @court.adjourn(id, date, today) }) == preview_refusal
     return
   }
 
+  @model.expect_rules_kept(hearing, days)
   old_days = copy @model.days
   moved = @model.move_to(days)
   expected_unsent = @model.send(moved)
@@ -461,6 +557,7 @@ fn Pair.take_step(edit self, step: Step) {
       @mark(party % party_count, first, @model.setup.at_most_last(first + length - 1))
     :clear(party, first, length) =>
       @clear(party % party_count, first, @model.setup.at_most_last(first + length - 1))
+    :set_limit(limit) => @set_limit(limit)
     :restart(is_reversed) => @restart(is_reversed)
   }
 }
@@ -477,6 +574,7 @@ fn Pair.expect_agreement(self, sent_before: Size) {
     }
   }
 
+  expect @court.daily_limit == @model.limit
   var marked = List<(Int, Int)>()
   for party, party_id in @parties {
     for span in @court.marked_days(party_id) {
@@ -504,7 +602,10 @@ fn compare(setup: Setup, steps: List<Step>) {
     var pair = Pair.new(setup)
     for step in steps + [Step.resend] {
       // A step may call the notifier of each party to each hearing.
-      sim.allow_panics(pair.model.hearings_and_parties.size)
+      if not pair.model.garbled.is_empty() {
+        sim.allow_panics(pair.model.hearings_and_parties.size)
+      }
+
       sent_before = Post.sent.size
       pair.take_step(step)
       pair.expect_agreement(sent_before)
@@ -514,3 +615,47 @@ fn compare(setup: Setup, steps: List<Step>) {
 }
 
 test "a court agrees with the model" (setup: Setup, steps: List<Step>) { compare(setup, steps) }
+
+// Generated steps seldom make hearings compete for a day, so these put eight of them close
+// together, with short gaps, and adjourn them by a few days at a time.
+fn crowding_steps(seed: u64, has_gaps_of_0: Bool) -> List<Step> {
+  var rng = random.new(seed), steps = List<Step>()
+  for _ in 0..3 { steps.push(:add_hearing(1 + rng.below(6))) }
+  for _ in 0..rng.below(30) {
+    (first, second) = (rng.below(8), rng.below(8))
+    gap = if has_gaps_of_0 and rng.below(3) > 0 { 0 } else { 1 + rng.below(2) }
+    steps.push(:link(first, second, gap))
+    if gap == 0 and rng.below(2) == 0 { steps.push(:link(second, first, gap)) }
+  }
+
+  for _ in 0..4 {
+    steps.push(:join(rng.below(3), rng.below(8)))
+    steps.push(:mark(rng.below(3), 1 + rng.below(16), length: 1 + rng.below(2)))
+    steps.push(:set_limit(SmallLimit.of(rng.below(4))))
+    steps.push(:restart(is_reversed: rng.below(2) == 0))
+    for _ in 0..3 { steps.push(:adjourn(rng.below(8), delay: 2 + rng.below(5))) }
+  }
+
+  steps
+}
+
+test "a crowded court agrees with the model" (
+  era: Era,
+  days: [SmallLimit; 5],
+  seed: u64,
+  has_gaps_of_0: Bool,
+) {
+  setup = Setup {
+    era,
+    closed_weekdays: [5, 6],
+    sitting_days: [3, 4, 5, 8, 9, 10, 11, 12],
+    holidays: [],
+    notice_days: 0,
+    days: arrays.map(days, day => day),
+    gaps: [[9; 5]; 5],
+    is_party: [[false; 3]; 5],
+    marks: [],
+  }
+
+  compare(setup, crowding_steps(seed, has_gaps_of_0))
+}

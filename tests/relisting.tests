@@ -2,7 +2,9 @@
 import ../dates { march }
 import ../post { FakePost, Post, post_to }
 
-import adjournment { Calendar, Court, Hearing, HearingId, Party, PartyId, Refusal, Span, session }
+import adjournment {
+  Calendar, Court, Hearing, HearingId, Move, Party, PartyId, Refusal, Span, session,
+}
 import idmap { Id }
 import time
 
@@ -57,8 +59,12 @@ fn Listing.add_after(
 fn Listing.adjourn_trial(edit self, day: Int) -> List<(Text, Int)> {
   moves = @court.preview(@trial, march(day), today: march(1))
   expect @court.adjourn(@trial, march(day), today: march(1)) == :all_sent(moves)
+  titles_and_days(@court, moves)
+}
+
+fn titles_and_days(court: Court, moves: [Move]) -> List<(Text, Int)> {
   moves.map(move => {
-    listed = @court.hearing(move.hearing) else panic("a move names a hearing")
+    listed = court.hearing(move.hearing) else panic("a move names a hearing")
     (listed.title, time.days_between(march(0), listed.date))
   })
 }
@@ -176,5 +182,124 @@ test "the clerk's date has to suit a whole circle, but not a hearing that only f
 
     listing.court.link(third, listing.trial, gap: 0)
     expect listing.refusal(22) == :cannot_attend(listing.probation, "Probation")
+  })
+}
+
+test "the clerk's date needs room, which a hearing that leaves it makes" {
+  session(() => {
+    var listing = Listing.new()
+    expect listing.court.daily_limit is none
+    listing.court.set_daily_limit(1)
+    mention = listing.court.add_hearing("Mention", march(22))
+    expect listing.court.daily_limit == 1 and listing.refusal(22) == :no_room(1)
+
+    listing.mark(listing.defence, 22, 22)
+    expect listing.refusal(22) == :cannot_attend(listing.defence, "Defence")
+    expect listing.has_moved_or_sent_nothing()
+    listing.court.clear_days(listing.defence, march(22), march(22))
+    expect listing.adjourn_trial(15) == [("Trial", 15), ("Sentencing", 23)]
+    expect listing.court.hearing(mention)?.date == march(22)
+
+    listing.court.set_daily_limit(none)
+    expect listing.court.daily_limit is none
+    expect listing.adjourn_trial(22) == [("Trial", 22), ("Sentencing", 29)]
+  })
+}
+
+test "places go by old date and then by title, whatever the order of recording" {
+  hearings: List<(Text, Int)> = [
+    ("Trial", 8),
+    ("Sentencing", 15),
+    ("Mention", 29),
+    ("Costs", 15),
+    ("Appeal", 16),
+    ("Review", 22),
+  ]
+
+  recorded = each(hearings, hearings.reversed())
+  session(() => {
+    var court = Court.new(working_week(), notice_days: 14), ids = Map<Text, HearingId>()
+    court.set_daily_limit(2)
+    for (title, day) in recorded { ids[title] = court.add_hearing(title, march(day)) }
+    for title in ["Sentencing", "Costs", "Appeal"] { court.link(ids["Trial"], ids[title], gap: 7) }
+    court.link(ids["Sentencing"], ids["Review"], gap: 7)
+
+    :all_sent(moves) =
+      court.adjourn(ids["Trial"], march(22), today: march(1)) else panic("nobody is owed a notice")
+    expect titles_and_days(court, moves)
+      == [("Trial", 22), ("Costs", 29), ("Sentencing", 30), ("Appeal", 30), ("Review", 37)]
+  })
+}
+
+test "of two hearings with the same title and date, the one recorded first goes first" {
+  session(() => {
+    var listing = Listing.new()
+    listing.court.set_daily_limit(1)
+    first = listing.court.add_hearing("Costs", march(15))
+    second = listing.add_after(listing.trial, gap: 7, "Costs", 15)
+    listing.court.link(listing.trial, first, gap: 7)
+    expect listing.court.preview(listing.trial, march(22), today: march(1)).map(it => it.hearing)
+      == [listing.trial, first, second, listing.sentencing]
+  })
+}
+
+test "no hearing goes ahead of one that it follows" {
+  session(() => {
+    var listing = Listing.new()
+    listing.court.set_daily_limit(1)
+    listing.add_after(listing.sentencing, gap: 0, "Appeal", 15)
+    listing.add_after(listing.trial, gap: 7, "Costs", 15)
+    expect listing.adjourn_trial(22)
+      == [("Trial", 22), ("Costs", 29), ("Sentencing", 30), ("Appeal", 31)]
+  })
+}
+
+test "hearings that move together need a day that suits them all, with room for them all" {
+  session(() => {
+    var listing = Listing.new()
+    listing.court.set_daily_limit(2)
+    _ = listing.court.add_hearing("Mention", march(22))
+    second = listing.add_after(listing.trial, gap: 0, "Second trial", 8)
+    listing.court.link(second, listing.trial, gap: 0)
+    interpreter = listing.court.add_party("Interpreter", notice => post_to("Interpreter", notice))
+    listing.court.join(interpreter, second)
+    listing.mark(interpreter, 23, 23)
+    expect listing.refusal(22) == :no_room(2)
+    expect listing.refusal(23) == :cannot_attend(interpreter, "Interpreter")
+    expect listing.adjourn_trial(24) == [("Second trial", 24), ("Trial", 24), ("Sentencing", 31)]
+  })
+}
+
+test "dependent hearings that move together wait for room, and are refused if no day could have it" {
+  session(() => {
+    var listing = Listing.new()
+    costs = listing.add_after(listing.sentencing, gap: 0, "Costs", 15)
+    listing.court.link(costs, listing.sentencing, gap: 0)
+    listing.add_after(listing.trial, gap: 7, "Review", 16)
+    _ = listing.court.add_hearing("Mention", march(29))
+    listing.court.set_daily_limit(1)
+    expect listing.refusal(22) == :no_court_day(Hearing { title: "Costs", date: march(15) })
+
+    listing.court.set_daily_limit(2)
+    expect listing.adjourn_trial(22)
+      == [("Trial", 22), ("Review", 29), ("Costs", 30), ("Sentencing", 30)]
+  })
+}
+
+test "a hearing only comes to a day if there's room for one that it would keep there" {
+  has_room_for_both = each(true, false)
+  session(() => {
+    var listing = Listing.new()
+    listing.court.set_daily_limit(1)
+    listing.add_after(listing.trial, gap: 0, "Mention", 23)
+    expect listing.refusal(23) == :no_room(1)
+
+    listing.add_after(listing.sentencing, gap: 0, "Costs", 29)
+    if has_room_for_both {
+      listing.court.set_daily_limit(2)
+      expect listing.adjourn_trial(22) == [("Trial", 22), ("Sentencing", 29)]
+    } else {
+      expect listing.adjourn_trial(22) == [("Trial", 22), ("Sentencing", 30), ("Costs", 31)]
+    }
   })
 }
