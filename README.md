@@ -49,6 +49,7 @@ demo/main.stet also shows a refused date and a notifier that fails.
 | `mark_days(party, first, last)` | Marks days when they can't attend, both ends included. Returns their hearings on those days, soonest first, for the clerk to adjourn. |
 | `clear_days(party, first, last)`, `marked_days(party)` | Clears any span of days, and returns the `Span`s that are marked, in order. |
 | `set_daily_limit(limit)`, `daily_limit` | Sets the most hearings that a day may hold, or removes the limit if it's `none`, and reads it. A new Court has none. |
+| `next_date(hearing, start, today)` | Returns the earliest date, on or after `start`, that passes all the checks on a clerk's date, or none. |
 | `preview(hearing, new_date, today)` | Returns the moves that an adjournment would make. |
 | `adjourn(hearing, new_date, today)` | Makes the moves and sends the notices. |
 | `resend(today)` | Sends the notices that are still owed, and returns those that remain. |

@@ -272,6 +272,15 @@ pub fn Court.set_daily_limit(edit self, limit: DailyLimit?) {
   @daily_limit = limit
 }
 
+// Returns the earliest date, on or after `start`, that passes all the checks on a clerk's date, or
+// none if none does. Adjourning to it is still refused if a dependent hearing has no day left.
+pub fn Court.next_date(self, hearing: HearingId, start: Date, today: Date) -> Date? fails Refusal {
+  claim terminates
+  claim if @hearing(hearing) is none { fails :unknown_hearing } else { succeeds }
+
+  @adjournment(hearing, start).next_date(today, @notice_days)
+}
+
 // Returns the moves that `adjourn` would make, in order of their new dates, and changes nothing.
 pub fn Court.preview(self, hearing: HearingId, new_date: Date, today: Date) -> List<Move>
     fails Refusal {

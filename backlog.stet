@@ -6,7 +6,7 @@
 import ./calendar { Days }
 import ./cascade { Adjournment }
 import ./links { circles_from }
-import ./notices { PartyId }
+import ./notices { Parties, PartyId }
 import ./schedule { Hearing, HearingId, NewDates, Refusal, Schedule }
 
 import time { Date }
@@ -42,11 +42,15 @@ pub type Backlog {
   new_dates: NewDates = Map(),
 }
 
-pub fn Backlog.new(adjournment: Adjournment, limit: DailyLimit) -> Backlog {
-  proved require adjournment.schedule.hearings.has(adjournment.hearing)
+pub fn Backlog.new(
+  schedule: Schedule,
+  parties: Parties,
+  hearing: HearingId,
+  limit: DailyLimit,
+) -> Backlog {
+  proved require schedule.hearings.has(hearing)
 
-  schedule = adjournment.schedule
-  var groups = groups_in_turn(adjournment), turns = Map<HearingId, Turn>()
+  var groups = groups_in_turn(schedule, parties, hearing), turns = Map<HearingId, Turn>()
   for turn, group in groups {
     for id in group.hearings { turns[id] = turn }
   }
@@ -68,20 +72,19 @@ pub fn Backlog.new(adjournment: Adjournment, limit: DailyLimit) -> Backlog {
     if not turns.has(id) { places_taken.increment(schedule.hearings.at(id).date) }
   }
 
-  Backlog { limit, groups, adjourned: turn_of(turns, adjournment.hearing), places_taken, blocked }
+  Backlog { limit, groups, adjourned: turn_of(turns, hearing), places_taken, blocked }
 }
 
-fn groups_in_turn(adjournment: Adjournment) -> List<Group> {
-  proved require adjournment.schedule.hearings.has(adjournment.hearing)
+fn groups_in_turn(schedule: Schedule, parties: Parties, hearing: HearingId) -> List<Group> {
+  proved require schedule.hearings.has(hearing)
 
-  schedule = adjournment.schedule
-  var circles = circles_from(schedule, adjournment.hearing)
+  var circles = circles_from(schedule, hearing)
   for edit circle in circles { circle.sort_with((a, b) => goes_before(schedule, a, b)) }
   circles.sort_with((a, b) => goes_before(schedule, first_of(a), first_of(b)))
   circles.map(hearings => Group {
     first: schedule.hearings.get(first_of(hearings)) else panic("a circle's hearings are listed"),
     hearings,
-    parties: adjournment.parties.of(hearings),
+    parties: parties.of(hearings),
   })
 }
 
@@ -102,6 +105,9 @@ fn turn_of(turns: Map<HearingId, Turn>, id: HearingId) -> Turn {
 
 // Whether the adjourned hearing, with any that move together with it, can have a place on `day`.
 pub fn Backlog.has_room_on(self, day: Date) -> Bool { @fits(@adjourned, day) }
+
+// Whether they would have room on a day that was empty.
+pub fn Backlog.could_have_room(self) -> Bool { @could_fit(@adjourned) }
 
 // Puts the adjourned hearing on the clerk's date, and fills each day from then on.
 pub fn Backlog.fill_days(take self, adjournment: Adjournment) -> NewDates fails Refusal {
@@ -138,7 +144,7 @@ fn Backlog.fill(edit self, adjournment: Adjournment, day: Date) fails Refusal {
       @put_off(turn, until_after: absence.until)
     } else if @fits(turn, day) {
       @move(turn, day)
-    } else if @group(turn).hearings.size <= @limit {
+    } else if @could_fit(turn) {
       @put_off(turn, until_after: day)
     } else {
       fail :no_court_day(@group(turn).first)
@@ -171,6 +177,8 @@ fn Backlog.fits(self, turn: Turn, day: Date) -> Bool {
 
   true
 }
+
+fn Backlog.could_fit(self, turn: Turn) -> Bool { @group(turn).hearings.size <= @limit }
 
 // Moves a group to `day`. Each group that this unblocks keeps its own day, or joins the queue.
 fn Backlog.move(edit self, moved: Turn, day: Date) fails Refusal {

@@ -51,9 +51,28 @@ pub fn Adjournment.plan(self, today: Date, notice_days: Days) -> NewDates {
   }
 
   limit = @daily_limit else return reflow(self)
-  backlog = Backlog.new(self, limit)
+  backlog = Backlog.new(@schedule, @parties, @hearing, limit)
   if not backlog.has_room_on(@date) { fail Refusal.no_room(limit) }
   backlog.fill_days(self)
+}
+
+// Returns the first date from this adjournment's on that would pass the checks in `plan`.
+pub fn Adjournment.next_date(self, today: Date, notice_days: Days) -> Date? {
+  listed = @schedule.hearings.get(@hearing) else fail Refusal.unknown_hearing
+  parties = @parties.of(circle_of(@schedule, @hearing))
+  start = max(@date, max(try listed.date.plus_days(1), try today.plus_days(notice_days)))
+  var date = try @first_usable_day(parties, start, 0)
+
+  limit = @daily_limit else return date
+  backlog = Backlog.new(@schedule, @parties, @hearing, limit)
+  if not backlog.could_have_room() { return none }
+  while not backlog.has_room_on(date) {
+    decreases days_between(date, Date { year: 9999, month: 12, day: 31 })
+
+    date = try @first_usable_day(parties, date, 1)
+  }
+
+  date
 }
 
 // Returns the first court day that's at least `days` after `start`, and that all of `parties` can

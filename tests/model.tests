@@ -56,6 +56,7 @@ type Step =
   | mark(PartyNumber, Day, length: FewDays)
   | clear(PartyNumber, Day, length: FewDays)
   | set_limit(SmallLimit?)
+  | next_date(HearingNumber, start: Day)
   | restart(is_reversed: Bool)
 
 // A hearing, a party, the old day and the new day.
@@ -243,6 +244,23 @@ fn Model.days_within(self, limit: Int, hearing: Int, clerks_day: Int) -> List<In
       day += 1
     }
   }
+}
+
+fn Model.accepts(self, hearing: Int, day: Int) -> Bool {
+  @date_refusal(hearing, day) is none
+    and @is_usable(@circle(hearing), day)
+    and (@limit is not some(limit) or @place(Map(), hearing, day, limit) is not none)
+}
+
+fn Model.next_day(self, hearing: Int, start: Int) -> Int? {
+  if @limit is some(limit) and @circle(hearing).size > limit { return none }
+  var day = start
+  while not @setup.is_past_the_end(day) {
+    if @accepts(hearing, day) { return day }
+    day += 1
+  }
+
+  none
 }
 
 // Checks the rules that must always hold against `days`, without regard to how they were chosen.
@@ -526,6 +544,12 @@ fn Pair.adjourn(edit self, hearing: Int, day: Int) {
   }
 }
 
+fn Pair.next_date(self, hearing: Int, start: Int) {
+  setup = @model.setup
+  expect @court.next_date(@hearings[hearing], setup.date(start), setup.date(@model.today))
+    == @model.next_day(hearing, start).map(day => setup.date(day))
+}
+
 fn Pair.resend(edit self) {
   unsent = @court.resend(@model.setup.date(@model.today))
   expect @model.setup.letters_in(unsent) == @model.send(@model.numbers())
@@ -558,6 +582,7 @@ fn Pair.take_step(edit self, step: Step) {
     :clear(party, first, length) =>
       @clear(party % party_count, first, @model.setup.at_most_last(first + length - 1))
     :set_limit(limit) => @set_limit(limit)
+    :next_date(hearing, start) => @next_date(hearing % hearing_count, start)
     :restart(is_reversed) => @restart(is_reversed)
   }
 }
@@ -633,6 +658,7 @@ fn crowding_steps(seed: u64, has_gaps_of_0: Bool) -> List<Step> {
     steps.push(:mark(rng.below(3), 1 + rng.below(16), length: 1 + rng.below(2)))
     steps.push(:set_limit(SmallLimit.of(rng.below(4))))
     steps.push(:restart(is_reversed: rng.below(2) == 0))
+    steps.push(:next_date(rng.below(8), start: 1 + rng.below(8)))
     for _ in 0..3 { steps.push(:adjourn(rng.below(8), delay: 2 + rng.below(5))) }
   }
 

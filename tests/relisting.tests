@@ -1,5 +1,5 @@
 // Hearings are only moved to days that their parties can attend, and that have room.
-import ../dates { march }
+import ../dates { last_date, march }
 import ../post { FakePost, Post, post_to }
 
 import adjournment {
@@ -86,6 +86,11 @@ fn Listing.refusal(edit self, day: Int) -> Refusal {
   panic("the adjournment wasn't refused")
 }
 
+fn Listing.next_day(self, start: Int) -> Int? {
+  @court.next_date(@trial, march(start), today: march(1))
+    .map(date => time.days_between(march(0), date))
+}
+
 fn span(first: Int, last: Int) -> Span { Span { first: march(first), last: march(last) } }
 
 test "marking returns the hearings in the span, and a hearing whose gap holds stays in it" {
@@ -153,9 +158,11 @@ test "the clerk's date is refused while a party can't attend, after the other ch
     listing.mark(listing.defence, 24, 27)
     expect listing.refusal(22) == :cannot_attend(listing.defence, "Defence")
     expect listing.refusal(27) == :not_a_court_day
+    expect listing.next_day(2) == 15 and listing.next_day(22) == 29
     expect listing.has_moved_or_sent_nothing()
 
     listing.court.clear_days(listing.defence, march(24), march(24))
+    expect listing.next_day(22) == 24
     expect listing.adjourn_trial(24) == [("Trial", 24), ("Sentencing", 31)]
   })
 }
@@ -165,6 +172,7 @@ test "an adjournment is refused if a dependent hearing's last court day is marke
     sitting_dates = [march(8), march(15), march(22), march(29)]
     var listing = Listing.new(Calendar.new([], holidays: [], sitting_dates))
     listing.mark(listing.probation, 29, 29)
+    expect listing.next_day(16) == 22
     expect listing.refusal(22) == :no_court_day(Hearing { title: "Sentencing", date: march(15) })
     expect listing.has_moved_or_sent_nothing()
   })
@@ -266,6 +274,10 @@ test "hearings that move together need a day that suits them all, with room for 
     listing.mark(interpreter, 23, 23)
     expect listing.refusal(22) == :no_room(2)
     expect listing.refusal(23) == :cannot_attend(interpreter, "Interpreter")
+    listing.court.set_daily_limit(1)
+    expect listing.next_day(22) is none
+    listing.court.set_daily_limit(2)
+    expect listing.next_day(22) == 24
     expect listing.adjourn_trial(24) == [("Second trial", 24), ("Trial", 24), ("Sentencing", 31)]
   })
 }
@@ -301,5 +313,20 @@ test "a hearing only comes to a day if there's room for one that it would keep t
     } else {
       expect listing.adjourn_trial(22) == [("Trial", 22), ("Sentencing", 30), ("Costs", 31)]
     }
+  })
+}
+
+test "an unknown hearing's next date is refused, and there's none once the dates run out" {
+  session(() => {
+    var listing = Listing.new()
+    expect listing.court.next_date(
+      Id.from_number<Hearing>(99),
+      march(2),
+      today: march(1),
+    ) fails :unknown_hearing
+    expect listing.court.next_date(listing.trial, last_date, today: march(1)) == last_date
+    expect listing.court.next_date(listing.trial, march(2), today: last_date) is none
+    _ = listing.court.mark_days(listing.defence, march(1), last_date)
+    expect listing.next_day(2) is none
   })
 }
