@@ -64,20 +64,24 @@ A notifier is a closure that's given a `Notice`. It may use files, the network o
 Call `resend` to try those again. Once a notice would leave less than the statutory days, it's reported as `:too_late` and isn't sent, and the clerk has to adjourn that hearing again. If a notifier fails after its message has gone out, `resend` repeats it, so one that can't be sure should drop repeats of the same party, hearing and new date.
 
 ## Restarts
-A Court is only kept in memory, for one session, and the package stores nothing. Keep the calendar, the notice period, the hearings, the links and the parties in your own records, with the last date that each party was given for each of their hearings. Use an id only with the Court that made it, since in another it may name a different hearing or party. So keep your own references, and take fresh ids when you rebuild.
+A Court is only kept in memory, for one session, and the package stores nothing. Keep the calendar, the notice period, the daily limit, the hearings, the links and the parties in your own records, with each party's marked days and the last date that they were given for each of their hearings. Use an id only with the Court that made it, since in another it may name a different hearing or party. So keep your own references, and take fresh ids when you rebuild. The order in which you record the hearings only matters between those with the same title and date, since under a limit the one recorded first gets the earlier place.
+
+Save `marked_days` after you mark or clear, and `daily_limit` after you change it. If that write fails, rebuild from the records.
 
 To lose no notice, even in a crash partway through an adjournment:
 1. **When a party joins a hearing,** save their `known_date` with the join, even if nothing is owed. If they rejoined a rebuilt Court with no date, they'd be taken to know of every move.
 2. **Before `adjourn`,** save the new dates that `preview` returns, all in one write, and change nothing in between. If you saved them afterward, a crash could leave a party told of a move that your records don't have. If that write fails, don't adjourn, and rebuild from the records, since it may still have been saved.
 3. **After a notice has gone out,** and never before, save its `new_date` as that party's last date. The notifier is the best place. You can instead save each `known_date` when `adjourn` or `resend` returns, but then a crash repeats all that the call had sent.
-4. **At each start,** rebuild the Court, join each party with their saved date, and call `resend`. It reports any notice that has become too late.
+4. **At each start,** rebuild the Court with its marked days and limit, join each party with their saved date, and call `resend`. It reports any notice that has become too late.
 
 A crash between sending a notice and saving that date repeats that one notice, since nothing says that it went. To rule that out too, do both in one transaction, or have whatever sends it drop repeats of the same party, hearing and new date.
 
 This is demo/restart.stet, which writes listing.json in the folder where it's run.
 
 ```stet
-import court/adjournment { Calendar, Court, Days, HearingId, Notice, PartyId, Undelivered }
+import court/adjournment {
+  Calendar, Court, DailyLimit, Days, HearingId, Notice, PartyId, Span, Undelivered,
+}
 import io
 import json { Json }
 import time { Date }
@@ -87,6 +91,8 @@ data Records is Json {
   dates: Map<Text, Date>,
   links: List<(Text, Text, Days)>,
   known_dates: Map<(Text, Text), Date>,
+  marked_days: Map<Text, List<Span>> = Map(),
+  daily_limit: DailyLimit? = none,
 }
 
 fn load() -> Records { json.decode<Records>(io.read("listing.json")) }
@@ -105,11 +111,24 @@ fn notify(notice: Notice, unreachable: Str) {
   }
 }
 
-type Listing { court: Court, hearings: Map<Text, HearingId> = Map() }
+type Listing {
+  court: Court,
+  hearings: Map<Text, HearingId> = Map(),
+  parties: Map<Text, PartyId> = Map(),
+}
+
 data NotListed { title: Text }
 
 fn Listing.id_of(self, title: Str) -> HearingId {
   @hearings.get(title) else fail NotListed { title }
+}
+
+fn Listing.find_or_add_party(edit self, name: Str, unreachable: Str = "") -> PartyId {
+  if not @parties.has(name) {
+    @parties[name] = @court.add_party(name, notice => notify(notice, unreachable))
+  }
+
+  @parties[name]
 }
 
 // Rebuilds the Court from the records, and sends what's still owed.
@@ -125,15 +144,17 @@ fn Listing.start(today: Date, unreachable: Str = "") -> Listing {
     listing.court.link(listing.id_of(first), listing.id_of(second), gap)
   }
 
-  var parties = Map<Text, PartyId>()
   for (title, name), known_date in records.known_dates {
-    if not parties.has(name) {
-      parties[name] = listing.court.add_party(name, notice => notify(notice, unreachable))
-    }
-
-    listing.court.join(parties[name], listing.id_of(title), known_date)
+    party = listing.find_or_add_party(name, unreachable)
+    listing.court.join(party, listing.id_of(title), known_date)
   }
 
+  for name, spans in records.marked_days {
+    party = listing.find_or_add_party(name, unreachable)
+    for span in spans { _ = listing.court.mark_days(party, span.first, span.last) }
+  }
+
+  listing.court.set_daily_limit(records.daily_limit)
   for entry in listing.court.resend(today) { Console.print("{entry}") }
   listing
 }
@@ -150,6 +171,14 @@ fn Listing.adjourn(edit self, title: Str, new_date: Date, today: Date) {
   if @court.adjourn(@id_of(title), new_date, today) is :some_unsent(_, unsent) {
     for entry in unsent { Console.print("{entry}") }
   }
+}
+
+// Call this after marking or clearing days, or changing the limit.
+fn Listing.save_marks_and_limit(self) {
+  var records = load()
+  for name, party in @parties { records.marked_days[name] = @court.marked_days(party) }
+  records.daily_limit = @court.daily_limit
+  save(records)
 }
 
 fn march(day: Int) -> Date { Date.of(2027, 3, day) else panic("March has that day") }
@@ -171,12 +200,23 @@ fn main() {
   adjournment.session(() => {
     var listing = Listing.start(today: march(1), unreachable: "Defence")
     listing.adjourn("Trial", march(22), today: march(1))
+
+    probation = listing.find_or_add_party("Probation")
+    _ = listing.court.mark_days(probation, march(30), march(31))
+    listing.court.set_daily_limit(1)
+    listing.save_marks_and_limit()
   })
 
   for day in [2, 3] {
     Console.print("The system restarts on {march(day)}.")
     adjournment.session(() => { _ = Listing.start(today: march(day)) })
   }
+
+  Console.print("After one more restart, Trial is adjourned by a day.")
+  adjournment.session(() => {
+    var listing = Listing.start(today: march(4))
+    listing.adjourn("Trial", march(23), today: march(4))
+  })
 }
 ```
 
@@ -186,6 +226,10 @@ fn main() {
     The system restarts on 2027-03-02.
     To Defence: Trial has moved from 2027-03-08 to 2027-03-22
     The system restarts on 2027-03-03.
+    After one more restart, Trial is adjourned by a day.
+    To Crown: Trial has moved from 2027-03-22 to 2027-03-23
+    To Defence: Trial has moved from 2027-03-22 to 2027-03-23
+    To Probation: Sentencing has moved from 2027-03-29 to 2027-04-01
 
 ## What's proved
 Dates:

@@ -1,4 +1,6 @@
-import adjournment { Calendar, Court, Days, HearingId, Notice, PartyId, Undelivered }
+import adjournment {
+  Calendar, Court, DailyLimit, Days, HearingId, Notice, PartyId, Span, Undelivered,
+}
 import io
 import json { Json }
 import time { Date }
@@ -8,6 +10,8 @@ data Records is Json {
   dates: Map<Text, Date>,
   links: List<(Text, Text, Days)>,
   known_dates: Map<(Text, Text), Date>,
+  marked_days: Map<Text, List<Span>> = Map(),
+  daily_limit: DailyLimit? = none,
 }
 
 fn load() -> Records { json.decode<Records>(io.read("listing.json")) }
@@ -26,11 +30,24 @@ fn notify(notice: Notice, unreachable: Str) {
   }
 }
 
-type Listing { court: Court, hearings: Map<Text, HearingId> = Map() }
+type Listing {
+  court: Court,
+  hearings: Map<Text, HearingId> = Map(),
+  parties: Map<Text, PartyId> = Map(),
+}
+
 data NotListed { title: Text }
 
 fn Listing.id_of(self, title: Str) -> HearingId {
   @hearings.get(title) else fail NotListed { title }
+}
+
+fn Listing.find_or_add_party(edit self, name: Str, unreachable: Str = "") -> PartyId {
+  if not @parties.has(name) {
+    @parties[name] = @court.add_party(name, notice => notify(notice, unreachable))
+  }
+
+  @parties[name]
 }
 
 // Rebuilds the Court from the records, and sends what's still owed.
@@ -46,15 +63,17 @@ fn Listing.start(today: Date, unreachable: Str = "") -> Listing {
     listing.court.link(listing.id_of(first), listing.id_of(second), gap)
   }
 
-  var parties = Map<Text, PartyId>()
   for (title, name), known_date in records.known_dates {
-    if not parties.has(name) {
-      parties[name] = listing.court.add_party(name, notice => notify(notice, unreachable))
-    }
-
-    listing.court.join(parties[name], listing.id_of(title), known_date)
+    party = listing.find_or_add_party(name, unreachable)
+    listing.court.join(party, listing.id_of(title), known_date)
   }
 
+  for name, spans in records.marked_days {
+    party = listing.find_or_add_party(name, unreachable)
+    for span in spans { _ = listing.court.mark_days(party, span.first, span.last) }
+  }
+
+  listing.court.set_daily_limit(records.daily_limit)
   for entry in listing.court.resend(today) { Console.print("{entry}") }
   listing
 }
@@ -71,6 +90,14 @@ fn Listing.adjourn(edit self, title: Str, new_date: Date, today: Date) {
   if @court.adjourn(@id_of(title), new_date, today) is :some_unsent(_, unsent) {
     for entry in unsent { Console.print("{entry}") }
   }
+}
+
+// Call this after marking or clearing days, or changing the limit.
+fn Listing.save_marks_and_limit(self) {
+  var records = load()
+  for name, party in @parties { records.marked_days[name] = @court.marked_days(party) }
+  records.daily_limit = @court.daily_limit
+  save(records)
 }
 
 fn march(day: Int) -> Date { Date.of(2027, 3, day) else panic("March has that day") }
@@ -92,10 +119,21 @@ fn main() {
   adjournment.session(() => {
     var listing = Listing.start(today: march(1), unreachable: "Defence")
     listing.adjourn("Trial", march(22), today: march(1))
+
+    probation = listing.find_or_add_party("Probation")
+    _ = listing.court.mark_days(probation, march(30), march(31))
+    listing.court.set_daily_limit(1)
+    listing.save_marks_and_limit()
   })
 
   for day in [2, 3] {
     Console.print("The system restarts on {march(day)}.")
     adjournment.session(() => { _ = Listing.start(today: march(day)) })
   }
+
+  Console.print("After one more restart, Trial is adjourned by a day.")
+  adjournment.session(() => {
+    var listing = Listing.start(today: march(4))
+    listing.adjourn("Trial", march(23), today: march(4))
+  })
 }

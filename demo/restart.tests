@@ -26,6 +26,10 @@ test "the defence is told after the first restart, and not again after the secon
     "The system restarts on 2027-03-02.",
     "To Defence: Trial has moved from 2027-03-08 to 2027-03-22",
     "The system restarts on 2027-03-03.",
+    "After one more restart, Trial is adjourned by a day.",
+    "To Crown: Trial has moved from 2027-03-22 to 2027-03-23",
+    "To Defence: Trial has moved from 2027-03-22 to 2027-03-23",
+    "To Probation: Sentencing has moved from 2027-03-29 to 2027-04-01",
   ]
 }
 
@@ -81,4 +85,39 @@ test "records that name a hearing with no date are refused" {
   expect adjournment.session(() => { _ = Listing.start(today: march(1)) }) fails NotListed {
     title: "Sentencing",
   }
+}
+
+test "marked days and the limit outlast a restart, even for a party with no hearing yet" {
+  limit = each<DailyLimit?>(none, 2)
+  expect main() == 0
+  adjournment.session(() => {
+    var listing = Listing.start(today: march(5))
+    expect listing.court.daily_limit == 1
+    listing.court.clear_days(listing.parties["Probation"], march(30), march(30))
+    interpreter = listing.find_or_add_party("Interpreter")
+    _ = listing.court.mark_days(interpreter, march(8), march(9))
+    listing.court.set_daily_limit(limit)
+    listing.save_marks_and_limit()
+  })
+
+  adjournment.session(() => {
+    listing = Listing.start(today: march(5))
+    expect listing.court.daily_limit == limit
+    expect listing.court.marked_days(listing.parties["Probation"])
+      == [Span { first: march(31), last: march(31) }]
+    expect listing.court.marked_days(listing.parties["Interpreter"])
+      == [Span { first: march(8), last: march(9) }]
+  })
+}
+
+test "records from before there were marked days or a limit still open" {
+  io.save(
+    "listing.json",
+    """
+      \{"dates":\{"Trial":"2027-03-08","Sentencing":"2027-03-15"},"links":[["Trial","Sentencing",7]],
+      "known_dates":[[["Trial","Crown"],"2027-03-08"],[["Trial","Defence"],"2027-03-08"],
+      [["Sentencing","Probation"],"2027-03-15"]]}
+      """,
+  )
+  expect load() == first_records()
 }
