@@ -344,6 +344,15 @@ pub fn Court.adjourn(edit self, hearing: HearingId, new_date: Date, today: Date)
     }
   }
 
+  // Nor to a day that then holds more than the limit.
+  claim every id: HearingId {
+    if @daily_limit is some(limit)
+        and @hearing(id) is some(after)
+        and after.date != (old self).hearing(id)?.date {
+      @schedule.count_on(after.date) <= limit
+    }
+  }
+
   // With no limit, it succeeds if any dates would keep the rules, and puts no hearing later than
   // they would.
   claim every other: NewDates {

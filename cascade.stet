@@ -2,11 +2,14 @@
 part proofs/cascade
 
 import ./absences { Absences }
+import ./audit { keeps_the_rules }
 import ./backlog { Backlog, DailyLimit }
 import ./calendar { Calendar, Days }
 import ./links { circle_of, leads_to, move_together }
 import ./notices { Parties, PartyId }
-import ./schedule { HearingId, NewDates, Refusal, Schedule, are_gaps_kept, date_of, is_gap_kept }
+import ./schedule {
+  HearingId, NewDates, Refusal, Schedule, are_gaps_kept, date_of, fits_limit, is_gap_kept,
+}
 
 import time { Date, days_between }
 
@@ -30,6 +33,7 @@ type Cascade { new_dates: NewDates = Map(), waiting: Heap<Move> = Heap() }
 pub fn Adjournment.plan(self, today: Date, notice_days: Days) -> NewDates {
   claim terminates
   claim if succeeds { @allows(result) }
+  claim if succeeds and @daily_limit is some(limit) { fits_limit(@schedule, result, limit) }
 
   // Only the clerk's date is tested for notice, since no dependent comes before it.
   claim if succeeds {
@@ -53,7 +57,9 @@ pub fn Adjournment.plan(self, today: Date, notice_days: Days) -> NewDates {
   limit = @daily_limit else return reflow(self)
   backlog = Backlog.new(@schedule, @parties, @hearing, limit)
   if not backlog.has_room_on(@date) { fail Refusal.no_room(limit) }
-  backlog.fill_days(self)
+  new_dates = backlog.fill_days(self)
+  if not keeps_the_rules(self, new_dates, limit) { panic("the new dates keep every rule") }
+  new_dates
 }
 
 // Returns the first date from this adjournment's on that would pass the checks in `plan`.

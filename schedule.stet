@@ -130,8 +130,12 @@ pub fn Schedule.move_all(edit self, new_dates: NewDates) {
   }
 
   claim every id: HearingId { @hearings.get(id)?.title == (old @hearings).get(id)?.title }
+  claim every date: Date {
+    @count_on(date) == (old @hearings).ids().count(id => (old self).is_on(new_dates, id, date))
+  }
 
   for moved, date in new_dates {
+    invariant @hearings.ids() == (old @hearings).ids()
     invariant every id: HearingId { @hearings.get(id)?.title == (old @hearings).get(id)?.title }
     invariant every id: HearingId { @hearings.has(id) == (old @hearings).has(id) }
     invariant every id: HearingId {
@@ -155,6 +159,21 @@ pub spec fn is_soonest_first(ids: [HearingId], schedule: Schedule) -> Bool {
       and schedule.hearings.get(ids[at]) is some(second)
       and first.date <= second.date
   }
+}
+
+// No day that a hearing moves to then holds more than `limit`.
+pub spec fn fits_limit(schedule: Schedule, new_dates: NewDates, limit: Int) -> Bool {
+  every _, date in new_dates {
+    schedule.hearings.ids().count(id => schedule.is_on(new_dates, id, date)) <= limit
+  }
+}
+
+pub spec fn Schedule.is_on(self, new_dates: NewDates, id: HearingId, date: Date) -> Bool {
+  @hearings.has(id) and date_of(self, new_dates, id) == date
+}
+
+pub spec fn Schedule.count_on(self, date: Date) -> Int {
+  @hearings.ids().count(id => @hearings.get(id)?.date == date)
 }
 
 pub spec fn are_gaps_kept(schedule: Schedule, new_dates: NewDates, predecessor: HearingId) -> Bool {
