@@ -30,14 +30,36 @@ fn Spans.add(edit self, span: Span) {
   // These are the spans that overlap or touch the new one.
   start = @list.partition_point(it => days_between(it.last, span.first) > 1)
   end = @list.partition_point(it => days_between(span.last, it.first) <= 1)
+  prove every at in 0..@list.size {
+    (at < start) == (days_between(@list[at].last, span.first) > 1)
+  }
+
+  prove every at in 0..@list.size {
+    (at < end) == (days_between(span.last, @list[at].first) <= 1)
+  }
+
+  prove 0 <= start <= end <= @list.size
   merged = if start == end {
     span
   } else {
     Span { first: min(span.first, @list[start].first), last: max(span.last, @list[end - 1].last) }
   }
 
-  @list.remove_range(start, end)
-  @list.insert(start, merged)
+  prove every at in start..end {
+    merged.first <= @list[at].first and @list[at].last <= merged.last
+  }
+
+  prove every date: Date {
+    if merged.has(date) and not span.has(date) {
+      start < end and (@list[start].has(date) or @list[end - 1].has(date))
+    }
+  }
+
+  prove every date: Date {
+    merged.has(date) == (span.has(date) or covers_among(@list, start, end, date))
+  }
+
+  splice(edit @list, start, end, [merged])
 }
 
 fn Spans.remove(edit self, span: Span) {
@@ -49,17 +71,76 @@ fn Spans.remove(edit self, span: Span) {
   // These are the spans that overlap it. Only the first and the last can reach outside it.
   start = @list.partition_point(it => it.last < span.first)
   end = @list.partition_point(it => it.first <= span.last)
+  prove every at in 0..@list.size { (at < start) == (@list[at].last < span.first) }
+  prove every at in 0..@list.size { (at < end) == (@list[at].first <= span.last) }
+  prove 0 <= start <= end <= @list.size
   if start == end { return }
 
-  (first, last) = (@list[start].first, @list[end - 1].last)
-  @list.remove_range(start, end)
-  if span.last.plus_days(1) is some(day_after) and day_after <= last {
-    @list.insert(start, Span { first: day_after, last })
+  whole = Span { first: @list[start].first, last: @list[end - 1].last }
+  kept = whole.without(span)
+  prove every at in start..end {
+    whole.first <= @list[at].first and @list[at].last <= whole.last
   }
 
-  if span.first.plus_days(-1) is some(day_before) and first <= day_before {
-    @list.insert(start, Span { first, last: day_before })
+  prove every date: Date {
+    if whole.has(date) and not span.has(date) { @list[start].has(date) or @list[end - 1].has(date) }
   }
+
+  prove every date: Date {
+    covers(kept, date) == (covers_among(@list, start, end, date) and not span.has(date))
+  }
+
+  prove every date: Date {
+    if span.has(date) {
+      not covers_among(@list, 0, start, date) and not covers_among(@list, end, @list.size, date)
+    }
+  }
+
+  splice(edit @list, start, end, kept)
+}
+
+// Returns the parts of this span that are before and after `cut`, which has to overlap it.
+fn Span.without(self, cut: Span) -> List<Span> {
+  proved require cut.first <= cut.last and @first <= cut.last and cut.first <= @last
+  claim every date: Date { covers(result, date) == (@has(date) and not cut.has(date)) }
+  claim are_in_order_and_apart(result)
+  claim every part in result { @first <= part.first and part.last <= @last }
+
+  var parts = List<Span>()
+  if cut.first.plus_days(-1) is some(last) and @first <= last { parts.push(Span { ..self, last }) }
+  if cut.last.plus_days(1) is some(first) and first <= @last { parts.push(Span { ..self, first }) }
+  prove every date: Date {
+    if @first <= date < cut.first { parts.first() is some(part) and part.has(date) }
+  }
+
+  prove every date: Date {
+    if cut.last < date <= @last { parts.last() is some(part) and part.has(date) }
+  }
+
+  parts
+}
+
+// Puts `parts` in place of `spans[start..end]`.
+fn splice(edit spans: List<Span>, start: Int, end: Int, parts: [Span]) {
+  proved require 0 <= start <= end <= spans.size
+  proved require are_in_order_and_apart(spans) and are_in_order_and_apart(parts)
+  proved require every part in parts {
+    (every at in 0..start { days_between(spans[at].last, part.first) > 1 })
+      and every at in end..spans.size { days_between(part.last, spans[at].first) > 1 }
+  }
+
+  claim are_in_order_and_apart(spans)
+  claim every date: Date {
+    covers(spans, date)
+      == (covers_among(old spans, 0, start, date)
+        or covers(parts, date)
+        or covers_among(old spans, end, old spans.size, date))
+  }
+
+  later = spans.split_off(end)
+  spans.truncate(start)
+  spans.extend(parts)
+  spans.append(later)
 }
 
 pub type Absences { by_party: Map<PartyId, Spans> = Map() }
@@ -118,4 +199,8 @@ pub spec fn are_in_order_and_apart(spans: [Span]) -> Bool {
     spans[second].first <= spans[second].last
       and every first in 0..second { days_between(spans[first].last, spans[second].first) > 1 }
   }
+}
+
+spec fn covers_among(spans: [Span], start: Int, end: Int, date: Date) -> Bool {
+  any at in 0..spans.size { start <= at < end and spans[at].has(date) }
 }

@@ -277,6 +277,15 @@ pub fn Court.set_daily_limit(edit self, limit: DailyLimit?) {
 pub fn Court.next_date(self, hearing: HearingId, start: Date, today: Date) -> Date? fails Refusal {
   claim terminates
   claim if @hearing(hearing) is none { fails :unknown_hearing } else { succeeds }
+  claim if succeeds and result is some(found) {
+    found >= start and @passes_checks(hearing, found, today)
+  }
+
+  claim every date: Date {
+    if date >= start and @passes_checks(hearing, date, today) {
+      succeeds and result is some(found) and found <= date
+    }
+  }
 
   @adjournment(hearing, start).next_date(today, @notice_days)
 }
@@ -294,8 +303,10 @@ pub fn Court.preview(self, hearing: HearingId, new_date: Date, today: Date) -> L
       and @is_needed(party, hearing)
       and @is_marked(party, new_date)
       and @party_name(party) == name
+  } else if not @has_room(hearing, new_date) {
+    fails :no_room(limit) and @daily_limit == limit
   } else {
-    succeeds or fails :no_court_day(_) or (fails :no_room(limit) and @daily_limit == limit)
+    succeeds or fails :no_court_day(_)
   }
 
   list_moves(@schedule, @adjournment(hearing, new_date).plan(today, @notice_days))
@@ -516,6 +527,17 @@ spec fn Court.date_refusal(self, hearing: HearingId, new_date: Date, today: Date
   if not @calendar.is_court_day(new_date) { return :not_a_court_day }
   if days_between(today, new_date) < @notice_days { return :too_little_notice(@notice_days) }
   none
+}
+
+spec fn Court.passes_checks(self, hearing: HearingId, date: Date, today: Date) -> Bool {
+  @date_refusal(hearing, date, today) is none
+    and not @is_anyone_away(hearing, date)
+    and @has_room(hearing, date)
+}
+
+// This asks the code, so the claims that use it don't say that the room is counted rightly.
+spec fn Court.has_room(self, hearing: HearingId, date: Date) -> Bool {
+  @adjournment(hearing, date).has_room_on(date)
 }
 
 spec fn Court.is_anyone_away(self, hearing: HearingId, date: Date) -> Bool {

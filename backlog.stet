@@ -31,7 +31,7 @@ pub type Backlog {
   limit: DailyLimit,
   groups: List<Group>,
   adjourned: Turn,
-  places_taken: Map<Date, Int>,
+  places_taken: Map<Date, Size>,
 
   // A group is blocked while one that it follows has no place. If it then has to move, it's
   // upcoming until the first day that it could take, and due from that day on.
@@ -67,9 +67,11 @@ pub fn Backlog.new(
     }
   }
 
-  var places_taken = Map<Date, Int>()
+  var places_taken = Map<Date, Size>()
   for id in schedule.hearings.ids() {
-    if not turns.has(id) { places_taken.increment(schedule.hearings.at(id).date) }
+    if not turns.has(id) {
+      places_taken.get_or_insert(schedule.hearings.at(id).date, 0) += 1
+    }
   }
 
   Backlog { limit, groups, adjourned: turn_of(turns, hearing), places_taken, blocked }
@@ -104,10 +106,16 @@ fn turn_of(turns: Map<HearingId, Turn>, id: HearingId) -> Turn {
 }
 
 // Whether the adjourned hearing, with any that move together with it, can have a place on `day`.
-pub fn Backlog.has_room_on(self, day: Date) -> Bool { @fits(@adjourned, day) }
+pub fn Backlog.has_room_on(self, day: Date) -> Bool {
+  @could_fit(@adjourned) and @fits(@adjourned, day)
+}
 
 // Whether they would have room on a day that was empty.
-pub fn Backlog.could_have_room(self) -> Bool { @could_fit(@adjourned) }
+pub fn Backlog.could_have_room(self) -> Bool {
+  claim every day: Date { result or not @has_room_on(day) }
+
+  @could_fit(@adjourned)
+}
 
 // Puts the adjourned hearing on the clerk's date, and fills each day from then on.
 pub fn Backlog.fill_days(take self, adjournment: Adjournment) -> NewDates fails Refusal {
@@ -153,6 +161,9 @@ fn Backlog.fill(edit self, adjournment: Adjournment, day: Date) fails Refusal {
 }
 
 fn Backlog.put_off(edit self, turn: Turn, until_after: Date) fails Refusal {
+  claim @blocked.size == old @blocked.size and @due.size == old @due.size
+  claim succeeds or fails :no_court_day(_)
+
   @upcoming.get_or_insert(@group(turn).date_after(until_after, 1), []).push(turn)
 }
 
@@ -192,8 +203,11 @@ fn Backlog.move(edit self, moved: Turn, day: Date) fails Refusal {
     decreases @blocked.size + placed.size
 
     group = @groups.get(turn) else panic("each turn has a group")
-    @places_taken.get_or_insert(date, 0) += group.hearings.size
+    for _ in group.hearings { @places_taken.get_or_insert(date, 0) += 1 }
+    spec unsettled = @blocked.size + placed.size
     for (dependent, gap) in group.dependents {
+      invariant @blocked.size + placed.size <= unsettled
+
       after_gap = @group(dependent).date_after(date, gap)
       edit wait =
         @blocked.get(dependent) else panic("a group is blocked until its links are settled")
@@ -218,7 +232,7 @@ fn Backlog.group(self, turn: Turn) -> read Group {
   @groups.get(turn) else panic("each turn has a group")
 }
 
-fn Backlog.taken_on(self, day: Date) -> Int { @places_taken.get(day) else 0 }
+fn Backlog.taken_on(self, day: Date) -> Size { @places_taken.get(day) else 0 }
 
 // Fails if the group would have to wait until after the last date that there is.
 fn Group.date_after(self, date: Date, days: Days) -> Date fails Refusal {

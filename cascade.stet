@@ -5,7 +5,7 @@ import ./absences { Absences }
 import ./audit { keeps_the_rules }
 import ./backlog { Backlog, DailyLimit }
 import ./calendar { Calendar, Days }
-import ./links { circle_of, leads_to, move_together }
+import ./links { chains_are_in_order, chains_keep_order, circle_of, leads_to, move_together }
 import ./notices { Parties, PartyId }
 import ./schedule {
   HearingId, NewDates, Refusal, Schedule, are_gaps_kept, date_of, fits_limit, is_gap_kept,
@@ -31,6 +31,7 @@ type Cascade { new_dates: NewDates = Map(), waiting: Heap<Move> = Heap() }
 
 // Checks the clerk's date, and returns the new dates that follow from it.
 pub fn Adjournment.plan(self, today: Date, notice_days: Days) -> NewDates {
+  proved require @parties.known_dates.joins(@schedule.hearings, @parties.by_id)
   claim terminates
   claim if succeeds { @allows(result) }
   claim if succeeds and @daily_limit is some(limit) { fits_limit(@schedule, result, limit) }
@@ -50,6 +51,7 @@ pub fn Adjournment.plan(self, today: Date, notice_days: Days) -> NewDates {
   if @date <= listed.date { fail Refusal.not_later(listed.date) }
   if not @calendar.is_court_day(@date) { fail Refusal.not_a_court_day }
   if days_between(today, @date) < notice_days { fail Refusal.too_little_notice(notice_days) }
+  proof circle_has_to_attend(self)
   if @absences.among(@parties.of(circle_of(@schedule, @hearing)), @date) is some(absence) {
     fail Refusal.cannot_attend(absence.party, @parties.by_id.at(absence.party).name)
   }
@@ -64,8 +66,23 @@ pub fn Adjournment.plan(self, today: Date, notice_days: Days) -> NewDates {
 
 // Returns the first date from this adjournment's on that would pass the checks in `plan`.
 pub fn Adjournment.next_date(self, today: Date, notice_days: Days) -> Date? {
+  claim if @schedule.hearings.has(@hearing) { succeeds } else { fails :unknown_hearing }
+  claim if succeeds and result is some(found) {
+    found >= @date and @passes(found, today, notice_days)
+  }
+
+  claim every date: Date {
+    if date >= @date and @passes(date, today, notice_days) {
+      succeeds and result is some(found) and found <= date
+    }
+  }
+
   listed = @schedule.hearings.get(@hearing) else fail Refusal.unknown_hearing
   parties = @parties.of(circle_of(@schedule, @hearing))
+  prove every day: Date {
+    @suits(parties, day) == (@calendar.is_court_day(day) and @can_all_attend(day))
+  }
+
   start = max(@date, max(try listed.date.plus_days(1), try today.plus_days(notice_days)))
   var date = try @first_usable_day(parties, start, 0)
 
@@ -73,6 +90,11 @@ pub fn Adjournment.next_date(self, today: Date, notice_days: Days) -> Date? {
   backlog = Backlog.new(@schedule, @parties, @hearing, limit)
   if not backlog.could_have_room() { return none }
   while not backlog.has_room_on(date) {
+    invariant date >= start and @suits(parties, date)
+    invariant every day: Date {
+      if start <= day < date and @suits(parties, day) { not backlog.has_room_on(day) }
+    }
+
     decreases days_between(date, Date { year: 9999, month: 12, day: 31 })
 
     date = try @first_usable_day(parties, date, 1)
@@ -96,6 +118,13 @@ fn Adjournment.first_usable_day(self, parties: [PartyId], start: Date, days: Day
 
   var date = try @calendar.first_court_day(start, days)
   while @absences.among(parties, date) is some(absence) {
+    invariant @calendar.is_court_day(date) and days_between(start, date) >= days
+    invariant every other: Date {
+      if @suits(parties, other) and days_between(start, other) >= days {
+        days_between(date, other) >= 0
+      }
+    }
+
     decreases days_between(date, Date { year: 9999, month: 12, day: 31 })
 
     date = try @calendar.first_court_day(absence.until, 1)
@@ -108,6 +137,7 @@ fn Adjournment.first_usable_day(self, parties: [PartyId], start: Date, days: Day
 // and that its parties can attend. This is all that it takes when there's no daily limit.
 fn reflow(adjournment: Adjournment) -> NewDates {
   proved require adjournment.can_move(adjournment.hearing, adjournment.date)
+  proved require adjournment.can_all_attend(adjournment.date)
   claim succeeds or fails :no_court_day(_)
   claim if succeeds { adjournment.allows(result) }
   claim if succeeds {
@@ -171,6 +201,10 @@ fn Cascade.push_dependents(edit self, adjournment: Adjournment, move: Move) {
 
     proof dependent_must_wait(adjournment, @new_dates, move, dependent)
     parties = adjournment.parties.known_dates.rights_of(dependent)
+    prove every date: Date {
+      adjournment.suits(parties, date) == adjournment.is_usable(dependent, date)
+    }
+
     new_date = adjournment.first_usable_day(parties, move.new_date, gap)
       else fail Refusal.no_court_day(listed)
     spec before = @new_dates
@@ -215,14 +249,37 @@ pub spec fn Adjournment.allows(self, new_dates: NewDates) -> Bool {
 pub spec fn Adjournment.can_move(self, id: HearingId, date: Date) -> Bool {
   @schedule.hearings.has(id)
     and days_between(@schedule.hearings.at(id).date, date) > 0
-    and @calendar.is_court_day(date)
-    and @can_attend(id, date)
+    and @is_usable(id, date)
+}
+
+pub spec fn Adjournment.is_usable(self, id: HearingId, date: Date) -> Bool {
+  @calendar.is_court_day(date) and @can_attend(id, date)
 }
 
 pub spec fn Adjournment.can_attend(self, id: HearingId, date: Date) -> Bool {
   every party: PartyId {
     if @parties.known_dates.has(id, party) { not @absences.is_marked(party, date) }
   }
+}
+
+// The clerk could give `date` in place of this adjournment's own.
+pub spec fn Adjournment.passes(self, date: Date, today: Date, notice_days: Days) -> Bool {
+  @can_move(@hearing, date)
+    and days_between(today, date) >= notice_days
+    and @can_all_attend(date)
+    and @has_room_on(date)
+}
+
+pub spec fn Adjournment.can_all_attend(self, date: Date) -> Bool {
+  every id: HearingId {
+    if move_together(@schedule, @hearing, id) { @can_attend(id, date) }
+  }
+}
+
+pub spec fn Adjournment.has_room_on(self, date: Date) -> Bool {
+  limit = @daily_limit else return true
+  @schedule.hearings.has(@hearing)
+    and Backlog.new(@schedule, @parties, @hearing, limit).has_room_on(date)
 }
 
 spec fn Adjournment.suits(self, parties: [PartyId], date: Date) -> Bool {

@@ -1,7 +1,10 @@
 // Which hearings follow which, through any number of links.
-import ./schedule { HearingId, Schedule }
+part proofs/links
+
+import ./schedule { HearingId, NewDates, Schedule, are_gaps_kept, date_of }
 
 import graph
+import time { days_between }
 
 type Direction = dependents | predecessors
 
@@ -13,7 +16,10 @@ pub fn circle_of(schedule: Schedule, hearing: HearingId) -> List<HearingId> {
 
   date = schedule.hearings.at(hearing).date
   followers = reach(schedule, hearing, :dependents, id => schedule.hearings.get(id)?.date == date)
-  reach(schedule, hearing, :predecessors, id => followers.has(id)).into_list()
+  circle = reach(schedule, hearing, :predecessors, id => followers.has(id))
+  proof no_follower_is_missed(schedule, hearing, followers)
+  proof no_member_is_missed(schedule, hearing, followers, circle)
+  circle.into_list()
 }
 
 // Returns `hearing` and all that follow it, in their circles. Most are a circle of one.
@@ -32,14 +38,58 @@ fn reach(
   direction: Direction,
   is_wanted: pure fn(HearingId) -> Bool,
 ) -> Set<HearingId> {
+  proved require schedule.hearings.has(start)
+  claim result.has(start)
+  claim every id in result {
+    schedule.hearings.has(id)
+      and (id == start or is_wanted(id))
+      and reaches(schedule, direction, start, id)
+  }
+
+  claim every id: HearingId {
+    every next: HearingId {
+      if result.has(id) and is_linked(schedule, direction, id, next) and is_wanted(next) {
+        result.has(next)
+      }
+    }
+  }
+
   var found = Set.of([start]), at = 0
   while at < found.size {
+    invariant found.has(start) and 0 <= at <= found.size
+    invariant every id in found {
+      schedule.hearings.has(id)
+        and (id == start or is_wanted(id))
+        and reaches(schedule, direction, start, id)
+    }
+
+    invariant every done in found.keys()[..at] {
+      every next: HearingId {
+        if is_linked(schedule, direction, done, next) and is_wanted(next) { found.has(next) }
+      }
+    }
+
+    decreases schedule.hearings.ids().size - at
+
+    proof pigeonhole(found.keys(), id => id, schedule.hearings.ids())
     linked = match direction {
       :dependents => schedule.gaps.rights_of(found.key_at(at))
       :predecessors => schedule.gaps.lefts_of(found.key_at(at))
     }
 
-    for id in linked {
+    spec before = found.keys()
+    for position, id in linked {
+      invariant before.is_prefix_of(found.keys())
+      invariant every it in found {
+        schedule.hearings.has(it)
+          and (it == start or is_wanted(it))
+          and reaches(schedule, direction, start, it)
+      }
+
+      invariant every done in linked[..position] {
+        if is_wanted(done) { found.has(done) }
+      }
+
       if is_wanted(id) { found.add(id) }
     }
 
@@ -56,12 +106,12 @@ pub spec fn move_together(schedule: Schedule, a: HearingId, b: HearingId) -> Boo
 // `last` is `first`, or follows it through a chain of links. That's so just if it's in every set
 // that has `first`, and has the dependents of each of its hearings.
 pub spec fn leads_to(schedule: Schedule, first: HearingId, last: HearingId) -> Bool {
-  every set: Set<HearingId> {
+  every set: [HearingId] {
     if set.has(first) and has_all_dependents(schedule, set) { set.has(last) }
   }
 }
 
-spec fn has_all_dependents(schedule: Schedule, set: Set<HearingId>) -> Bool {
+spec fn has_all_dependents(schedule: Schedule, set: [HearingId]) -> Bool {
   every predecessor: HearingId {
     every dependent: HearingId {
       if set.has(predecessor) and schedule.gaps.has(predecessor, dependent) { set.has(dependent) }

@@ -80,7 +80,14 @@ pub fn Parties.of(self, hearings: [HearingId]) -> List<PartyId> {
   }
 
   var parties = Set<PartyId>()
-  for hearing in hearings { parties.extend(@known_dates.rights_of(hearing)) }
+  for at, hearing in hearings {
+    invariant every party: PartyId {
+      parties.has(party) == any done in hearings[..at] { @known_dates.has(done, party) }
+    }
+
+    parties.extend(@known_dates.rights_of(hearing))
+  }
+
   parties.into_list()
 }
 

@@ -12,6 +12,7 @@ spec fn Adjournment.forces(self, new_dates: NewDates) -> Bool {
   opaque
 
   new_dates.get(@hearing) == @date
+    and @can_all_attend(@date)
     and (every id: HearingId {
       if new_dates.get(id) is some(date) { @can_move(id, date) and @is_downstream(id, date) }
     })
@@ -20,14 +21,34 @@ spec fn Adjournment.forces(self, new_dates: NewDates) -> Bool {
     }
 }
 
-// No hearing before the adjourned one moves, and one that shared its day can only go with it. So
-// nothing pushes the adjourned hearing past the clerk's date.
+// Only hearings that follow the adjourned one move, and one that leads back to it can only go with
+// it. So nothing pushes the adjourned hearing past the clerk's date.
 spec fn Adjournment.is_downstream(self, id: HearingId, new_date: Date) -> Bool {
-  adjourned = @schedule.hearings.get(@hearing) else return false
-  listed = @schedule.hearings.get(id) else return false
-  days_after = days_between(adjourned.date, listed.date)
   delay = days_between(@date, new_date)
-  (days_after > 0 and delay >= 0) or (days_after == 0 and delay == 0)
+  leads_to(@schedule, @hearing, id)
+    and delay >= 0
+    and (delay == 0 or not leads_to(@schedule, id, @hearing))
+}
+
+// Any dates that keep the gaps put the whole circle on the clerk's date.
+proof fn circle_has_to_attend(adjournment: Adjournment) {
+  claim every other: NewDates {
+    if adjournment.allows(other) { adjournment.can_all_attend(adjournment.date) }
+  }
+
+  (schedule, hearing) = (adjournment.schedule, adjournment.hearing)
+  prove every other: NewDates {
+    every id: HearingId {
+      if adjournment.allows(other) and move_together(schedule, hearing, id) {
+        adjournment.can_attend(id, adjournment.date)
+      }
+    }
+  } by {
+    chains_keep_order(schedule, other, hearing, id)
+    chains_keep_order(schedule, other, id, hearing)
+    chains_are_in_order(schedule, id, hearing)
+    prove other.get(id) == adjournment.date
+  }
 }
 
 spec fn is_updated(before: NewDates, after: NewDates, hearing: HearingId, date: Date) -> Bool {
@@ -48,7 +69,7 @@ spec fn Adjournment.breaks_gap(
     and not is_gap_kept(@schedule, new_dates, move.hearing, dependent)
 }
 
-// Every answer puts the dependent on a court day that's a full gap after the move.
+// Every answer puts the dependent on a usable day that's a full gap after the move.
 proof fn dependent_must_wait(
   adjournment: Adjournment,
   new_dates: NewDates,
@@ -60,10 +81,39 @@ proof fn dependent_must_wait(
   claim every other: NewDates {
     if adjournment.allows(other) {
       other.get(dependent) is some(date)
-        and adjournment.calendar.is_court_day(date)
+        and adjournment.is_usable(dependent, date)
         and days_between(move.new_date, date)
           >= adjournment.schedule.gaps.at(move.hearing, dependent)
     }
+  }
+
+  link_in_circle(adjournment, move.hearing, dependent)
+}
+
+// A link that leads back to the adjourned hearing is part of its circle, and so has no gap.
+proof fn link_in_circle(adjournment: Adjournment, predecessor: HearingId, dependent: HearingId) {
+  require adjournment.schedule.gaps.has(predecessor, dependent)
+  require leads_to(adjournment.schedule, adjournment.hearing, predecessor)
+  claim leads_to(adjournment.schedule, adjournment.hearing, dependent)
+  claim if leads_to(adjournment.schedule, dependent, adjournment.hearing) {
+    leads_to(adjournment.schedule, predecessor, adjournment.hearing)
+      and adjournment.schedule.gaps.at(predecessor, dependent) == 0
+  }
+
+  if leads_to(adjournment.schedule, dependent, adjournment.hearing) {
+    chains_are_in_order(adjournment.schedule, dependent, predecessor)
+  }
+}
+
+spec fn Adjournment.is_first_usable(
+  self,
+  id: HearingId,
+  start: Date,
+  days: Days,
+  found: Date,
+) -> Bool {
+  @is_usable(id, found) and days_between(start, found) >= days and every date: Date {
+    if @is_usable(id, date) and days_between(start, date) >= days { days_between(found, date) >= 0 }
   }
 }
 
@@ -76,10 +126,12 @@ proof fn push_is_forced(
   new_date: Date,
 ) {
   require adjournment.breaks_gap(before, move, dependent)
-  require adjournment.calendar.first_court_day(
+  require adjournment.is_first_usable(
+    dependent,
     move.new_date,
     adjournment.schedule.gaps.at(move.hearing, dependent),
-  ) == new_date
+    new_date,
+  )
   require is_updated(before, after, dependent, new_date)
   claim adjournment.forces(after)
 
@@ -87,11 +139,11 @@ proof fn push_is_forced(
   prove adjournment.calendar.is_court_day(adjournment.date)
   prove adjournment.can_move(dependent, new_date)
   prove adjournment.is_downstream(dependent, new_date) by {
-    spec gap = adjournment.schedule.gaps.at(move.hearing, dependent)
     prove adjournment.is_downstream(move.hearing, move.new_date)
-    prove adjournment.calendar.is_court_day(move.new_date)
-    prove if gap == 0 { days_between(move.new_date, new_date) == 0 }
-    cases gap == 0
+    link_in_circle(adjournment, move.hearing, dependent)
+    prove if leads_to(adjournment.schedule, dependent, adjournment.hearing) {
+      move.new_date == adjournment.date and adjournment.is_usable(dependent, adjournment.date)
+    }
   }
 
   prove every other: NewDates {
