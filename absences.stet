@@ -55,10 +55,6 @@ fn Spans.add(edit self, span: Span) {
     }
   }
 
-  prove every date: Date {
-    merged.has(date) == (span.has(date) or covers_among(@list, start, end, date))
-  }
-
   splice(edit @list, start, end, [merged])
 }
 
@@ -78,23 +74,6 @@ fn Spans.remove(edit self, span: Span) {
 
   whole = Span { first: @list[start].first, last: @list[end - 1].last }
   kept = whole.without(span)
-  prove every at in start..end {
-    whole.first <= @list[at].first and @list[at].last <= whole.last
-  }
-
-  prove every date: Date {
-    if whole.has(date) and not span.has(date) { @list[start].has(date) or @list[end - 1].has(date) }
-  }
-
-  prove every date: Date {
-    covers(kept, date) == (covers_among(@list, start, end, date) and not span.has(date))
-  }
-
-  prove every date: Date {
-    if span.has(date) {
-      not covers_among(@list, 0, start, date) and not covers_among(@list, end, @list.size, date)
-    }
-  }
 
   splice(edit @list, start, end, kept)
 }

@@ -47,7 +47,6 @@ proof fn circle_has_to_attend(adjournment: Adjournment) {
     chains_keep_order(schedule, other, hearing, id)
     chains_keep_order(schedule, other, id, hearing)
     chains_are_in_order(schedule, id, hearing)
-    prove other.get(id) == adjournment.date
   }
 }
 

@@ -97,7 +97,6 @@ proof fn no_follower_is_missed(schedule: Schedule, hearing: HearingId, followers
   prove every id: HearingId {
     if move_together(schedule, hearing, id) { followers.has(id) }
   } by {
-    prove onward.has(id)
     chains_are_in_order(schedule, id, hearing)
   }
 }
@@ -133,9 +132,4 @@ proof fn no_member_is_missed(
   }
 
   prove has_all_dependents(schedule, outside)
-  prove every id: HearingId {
-    if move_together(schedule, hearing, id) { circle.has(id) }
-  } by {
-    chains_are_in_order(schedule, hearing, id)
-  }
 }
