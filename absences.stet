@@ -73,9 +73,7 @@ fn Spans.remove(edit self, span: Span) {
   if start == end { return }
 
   whole = Span { first: @list[start].first, last: @list[end - 1].last }
-  kept = whole.without(span)
-
-  splice(edit @list, start, end, kept)
+  splice(edit @list, start, end, whole.without(span))
 }
 
 // Returns the parts of this span that are before and after `cut`, which has to overlap it.

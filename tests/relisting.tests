@@ -3,7 +3,7 @@ import ../dates { last_date, march }
 import ../post { FakePost, Post, post_to }
 
 import adjournment {
-  Calendar, Court, Hearing, HearingId, Move, Party, PartyId, Refusal, Span, session,
+  Calendar, Court, DailyLimit, Hearing, HearingId, Move, Party, PartyId, Refusal, Span, session,
 }
 import idmap { Id }
 import time
@@ -328,5 +328,23 @@ test "an unknown hearing's next date is refused, and there's none once the dates
     expect listing.court.next_date(listing.trial, march(2), today: last_date) is none
     _ = listing.court.mark_days(listing.defence, march(1), last_date)
     expect listing.next_day(2) is none
+  })
+}
+
+test "marking returns one day's hearings in the order that the party joined them" {
+  session(() => {
+    var listing = Listing.new()
+    costs = listing.court.add_hearing("Costs", march(15))
+    listing.court.join(listing.defence, costs)
+    expect listing.mark(listing.defence, 15, 15) == [listing.sentencing, costs]
+  })
+}
+
+test "a limit is at least 1, and can be any number above that" {
+  expect DailyLimit.of(0) is none
+  session(() => {
+    var listing = Listing.new()
+    listing.court.set_daily_limit(Int.max_value())
+    expect listing.adjourn_trial(22) == [("Trial", 22), ("Sentencing", 29)]
   })
 }
