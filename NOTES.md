@@ -36,12 +36,12 @@ None.
 - Marking returns the party's hearings within the span, soonest first, and those on one day in the order that the party joined them.
 - Every hearing on a day counts toward the limit. One that leaves frees its place, even within the same adjournment.
 - Earlier days are filled first. When too many could come to a day, the adjourned hearing goes first. Then it's the earlier old date, then the title that sorts first, then the one recorded first, but none goes ahead of a hearing that it follows. Titles sort by their bytes, so "Z" is before "a".
-- Hearings that move together take the turn of the first of them. If they don't all fit they wait, and those behind them may take the places.
+- Hearings that move together take the turn of the first of them. If they don't all fit they wait, and those behind them may take the places. If there are more of them than the limit, any adjournment that would move them is refused.
 - **Who's leaving a day, with a gap of 0:** a hearing counts as leaving its day for as long as any hearing that it follows is still waiting for a date. So the last of those can only come to that day if there's room both for itself and for every hearing that its coming would keep there. If there isn't, it waits and they leave, which may leave a place unused. The clerk's date is judged in the same way.
 - The next date only has to pass the checks on a clerk's date, so adjourning to it is still refused if a dependent hearing has no day left.
 - `Refusal` may gain reasons, and a program that lists them all then has to add the new ones.
 - Moves are listed, and their notices sent, in order of their new dates. `resend` keeps that order too.
-- A Court that's rebuilt in another order may order one day's moves and notices differently. If several hearings have no court day left, its refusal may name another of them.
+- A Court that's rebuilt in another order may order one day's moves and notices differently. If several hearings have no day left, or several parties can't attend, its refusal may name another of them.
 - Joining never sends a notice. A party who joins with no date is taken to know the hearing's. One who joins with an earlier date is owed a notice from it, just as if their notifier had failed.
 - Joining again, with no date or with the last that the party was given, changes nothing.
 - A join that's refused changes nothing, and gives the first of these reasons: the party is unknown, the hearing is unknown, the date is after the hearing's, the party has joined already and was last given another date.

@@ -1,6 +1,6 @@
 # adjournment
 
-A Stet package for court listing systems. When a hearing is adjourned, it moves the hearings that depend on it onto court days, and sends each affected party notice of every date that changed.
+A Stet package for court listing systems. When a hearing is adjourned, it moves the hearings that depend on it onto court days that their parties can attend and that have room, and sends each affected party notice of every date that changed.
 
 Add it to a program with `stet add DIR court/adjournment`, where DIR is this folder. Then write `may use tasks` below its entry in your package.stet, since it runs each notifier in a task of its own.
 
@@ -54,9 +54,20 @@ demo/main.stet also shows a refused date and a notifier that fails.
 | `adjourn(hearing, new_date, today)` | Makes the moves and sends the notices. |
 | `resend(today)` | Sends the notices that are still owed, and returns those that remain. |
 
-`adjourn` fails with a `Refusal` if the new date isn't later than the old one, isn't a court day or leaves too little notice, or if a dependent hearing has no court day left. Gaps and notice are counted in calendar days, with one notice period for the whole court, and a dependent hearing only moves once the slack in its gap is used up. A hearing whose date has passed can still be adjourned, with its dependents, since the package isn't told which were held. `today` has to be the day on which the notifiers send, so one that might run past midnight should fail if the date is no longer `notice.issued_on`.
+`adjourn` fails with a `Refusal` if the new date isn't later than the old one, isn't a court day, leaves too little notice, is one that a party can't attend (`:cannot_attend`) or has no room (`:no_room`), or if a dependent hearing has no usable day left (`:no_court_day`). It gives the first of those that applies. Gaps and notice are counted in calendar days, with one notice period for the whole court, and a dependent hearing only moves once the slack in its gap is used up. A hearing whose date has passed can still be adjourned, with its dependents, since the package isn't told which were held. `today` has to be the day on which the notifiers send, so one that might run past midnight should fail if the date is no longer `notice.issued_on`.
 
-`join` refuses an unknown id, a date that's later than the hearing's (`:after_hearing`), and a date other than the last that a party who has joined already was given (`:not_as_given`). If you `match` on a `Refusal` with no `else`, those two need arms as well.
+`join` refuses an unknown id, a date that's later than the hearing's (`:after_hearing`), and a date other than the last that a party who has joined already was given (`:not_as_given`).
+
+`Refusal` may gain reasons in a later version, so a `match` that lists them all will then need more arms.
+
+## Marked days and the daily limit
+Marking days, clearing them and changing the limit move nothing and send nothing. They only decide where an adjournment may put a hearing, so you can still record one on any date and join any party to it. `mark_days`, `clear_days` and `marked_days` refuse an unknown party, and the first two then refuse a span that ends before it starts (`:ends_before_start`).
+
+A hearing whose gap is broken goes to the first court day that keeps its gaps, that all its parties can attend, and that has room. One whose gaps still hold stays, even on a day that's marked or over the limit. Hearings that are linked both ways, or in a circle, move together, so their day has to suit all their parties and have room for them all.
+
+Every hearing on a day counts toward the limit, and one that leaves frees its place, even within the same adjournment. Earlier days are filled first. The adjourned hearing goes first, and then it's the earlier old date, the title that sorts first and the one recorded first, but none goes ahead of a hearing that it follows. NOTES.md has the rule for other gaps of 0, which can leave a place unused.
+
+`next_date` refuses an unknown hearing. It only checks the clerk's date, so `preview` that date to see whether the dependent hearings have days too.
 
 ## Notifiers
 A notifier is a closure that's given a `Notice`. It may use files, the network or your own ports. If it can't send the notice, it fails with `Undelivered { reason }`. The hearings stay moved, the other parties are still told, and `adjourn` returns `:some_unsent`. A notifier that panics is treated the same way, and the panic is logged. But a panic while it edits a shared value still ends the program, as it does anywhere in Stet. Notifiers run one at a time, so give each of their waits a time limit.
@@ -233,11 +244,19 @@ fn main() {
 
 ## What's proved
 Dates:
-- A hearing that moves lands on a sitting day that isn't a holiday, later than its old date, and at least the notice days after `today`. The adjourned hearing lands on the clerk's date. No call but `adjourn` moves a hearing.
+- A hearing that moves lands on a sitting day that isn't a holiday, and that all its parties can attend. That's later than its old date, and at least the notice days after `today`. The adjourned hearing lands on the clerk's date. No call but `adjourn` moves a hearing.
 - Every linked hearing follows its predecessor by at least the gap, at all times. No link is dropped or shortened, and `link` accepts any two different hearings whose dates keep the gap.
-- An adjournment is only refused if no dates could keep those rules, and no hearing is put off for longer than they force. A refusal changes nothing and sends nothing, and if the clerk's date is at fault, it gives the right reason.
+- With no limit, an adjournment is only refused if no dates could keep those rules, and no hearing is put off for longer than they force.
+- With a limit, the steps that choose the dates aren't proved. Their answer is checked on every call, before anything moves: it has to keep the first two rules above, and no day that a hearing moves to may then hold more than the limit. The check is proved, and an answer that failed it would panic.
+- A refusal changes nothing and sends nothing, and gives the first check that the clerk's date fails. A party that it names is marked on that day, and is a party to the hearing or to one that moves together with it. Whether a day has room is only tested.
+- `next_date` returns the earliest date from its start that passes the same checks, or none if none does, and only refuses an unknown hearing.
 - `adjourn` returns the same moves as `preview`, or the same refusal. The moves list each hearing whose date changed and no other, once, with its true dates, in order of the new ones.
 - Working out the moves always comes to an end.
+
+Marked days:
+- `mark_days` and `clear_days` change just the days of their span, for that party alone. They refuse an unknown party and then a span that ends before it starts, and nothing else. A refusal changes nothing.
+- `mark_days` returns that party's hearings within the span and no others, soonest first. `marked_days` returns just the days that are marked, in order.
+- No other call changes a mark, and none but `set_daily_limit` changes the limit.
 
 Notices:
 - When `adjourn` returns, each party to each hearing that moved has had exactly one notice of its new date, or is in `unsent` because their notifier failed. Nobody else has had one.
@@ -256,19 +275,23 @@ Every id that the package stores finds its hearing or party. No party is dropped
 ## Where the proofs stop
 - They count a notice as delivered if `deliver`, in recipient.stet, returns without failing. What that function does is only tested. They say nothing of what a notifier really does, or whether it ever returns.
 - They take `today` and the date that a party joins with on trust, and can't tell if an id came from another Court.
-- They rely on Stet's own claims about dates, lists and `idmap`.
+- They rely on Stet's own claims about dates, lists, `idmap` and `graph`.
 
 ## What's only tested
 tests/model.tests compares a Court with a slow model, over generated calendars and series of calls. It covers the rules above, and these, which aren't proved:
 - A notice goes through its own party's latest notifier, once, and counts as delivered unless that fails or panics.
 - Notices go out in order of their new dates, and a notifier that fails isn't tried again for that notice in the same call.
 - `unsent` lists nothing twice and nothing that was delivered, and a notice that's too late has the right names.
-- A Court that's rebuilt at any step, with the same ids or others, goes on to make the same moves and send the same notices.
+- With a limit, a clerk's date is refused just when it has no room, places are given out in the order above, and an adjournment is only refused for a dependent hearing if that leaves it no day.
+- With a limit, a hearing whose gaps still hold stays. If there are no gaps of 0, one that moves only passes over an otherwise usable day if that day ends up full.
+- A Court that's rebuilt at any step, with its marked days and limit, and with the same ids or others, goes on to make the same moves and send the same notices.
 - `link` gives the right reason for a refusal, and `:no_court_day` names a hearing that has none.
 
 demo/restart.tests runs the restart example with crashes, disk faults and a power loss. No notice is lost, and a crash repeats only the one that was being sent. slow/importer.sh runs this page's examples in a program that adds the package.
 
-Examples test that each `Weekday` is the day that it names, the refusals for unknown ids, a caller that's canceled while a notifier waits, and the wording of messages. test/large.stet times large cascades, and moving 100,000 hearings takes about 0.1 s, as does rebuilding a Court that owes 100,000 notices and sending them. In a development build, `idmap`'s checks make filling a Court take quadratic time, about 2 s for 16,000 hearings.
+Examples test which of two hearings with the same title and date goes first, that each `Weekday` is the day that it names, the refusals for unknown ids, a caller that's canceled while a notifier waits, and the wording of messages. test/large.stet times large cascades, and moving 100,000 hearings takes about 0.1 s, as does rebuilding a Court that owes 100,000 notices and sending them. In a development build, `idmap`'s checks make filling a Court take quadratic time, about 2 s for 16,000 hearings.
+
+test/crowded.stet times cascades under a limit. Spreading 10,000 hearings at ten a day takes about 0.01 s, and 100,000 about 0.2 s. A day that has room left is offered to every hearing that's waiting, so if most of them can't take it, the time grows with the square of their number. With a party who's away every Friday, or with pairs that can't use a day's last place, 10,000 take about 0.3 s and 100,000 about 25 s. With a limit, each call also looks at the date of every hearing in the Court.
 
 ## What's checked at run time
-A gap or a notice period that's negative panics where you pass it in.
+A gap or a notice period that's negative, or a limit below 1, panics where you pass it in. Test a limit from outside first, as in `DailyLimit.of(number) else fail TooSmall {}`.
