@@ -114,15 +114,20 @@ fn splice(edit spans: List<Span>, start: Int, end: Int, parts: [Span]) {
         or covers_among(old spans, end, old spans.size, date))
   }
 
-  later = spans.split_off(end)
-  spans.truncate(start)
-  spans.extend(parts)
-  spans.append(later)
+  spans.remove_range(start, end)
+  for at, part in parts {
+    invariant spans == (old spans)[..start] + parts[..at] + (old spans)[end..]
+
+    spans.insert(start + at, part)
+  }
 }
 
 pub type Absences { by_party: Map<PartyId, Spans> = Map() }
 
 pub fn Absences.new() -> Absences { Absences {} }
+
+// False if nobody has ever been marked, when there's no need to look up a hearing's parties.
+pub fn Absences.may_have_any(self) -> Bool { not @by_party.is_empty() }
 
 // A party who can't attend on some day, nor on any other up to and including `until`.
 pub data Absence { party: PartyId, until: Date }

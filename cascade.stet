@@ -52,7 +52,8 @@ pub fn Adjournment.plan(self, today: Date, notice_days: Days) -> NewDates {
   if not @calendar.is_court_day(@date) { fail Refusal.not_a_court_day }
   if days_between(today, @date) < notice_days { fail Refusal.too_little_notice(notice_days) }
   proof circle_has_to_attend(self)
-  if @absences.among(@parties.of(circle_of(@schedule, @hearing)), @date) is some(absence) {
+  if @absences.may_have_any()
+      and @absences.among(@parties.of(circle_of(@schedule, @hearing)), @date) is some(absence) {
     fail Refusal.cannot_attend(absence.party, @parties.by_id.at(absence.party).name)
   }
 
@@ -200,7 +201,12 @@ fn Cascade.push_dependents(edit self, adjournment: Adjournment, move: Move) {
     if days_between(move.new_date, @new_dates.get(dependent) else listed.date) >= gap { continue }
 
     proof dependent_must_wait(adjournment, @new_dates, move, dependent)
-    parties = adjournment.parties.known_dates.rights_of(dependent)
+    parties: List<PartyId> = if adjournment.absences.may_have_any() {
+      adjournment.parties.known_dates.rights_of(dependent)
+    } else {
+      []
+    }
+
     prove every date: Date {
       adjournment.suits(parties, date) == adjournment.is_usable(dependent, date)
     }
