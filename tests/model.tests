@@ -5,7 +5,6 @@ import ../post { FakePost, Post, panic_reason, post_to }
 import adjournment {
   Calendar, Court, Hearing, HearingId, Notice, Obstacle, PartyId, Refusal, Unsent, Weekday, session,
 }
-import arrays
 import random
 import sim
 import time { Date, days_between }
@@ -677,7 +676,7 @@ test "a crowded court agrees with the model" (
     sitting_days: [3, 4, 5, 8, 9, 10, 11, 12],
     holidays: [],
     notice_days: 0,
-    days: arrays.map(days, day => day),
+    days: [days[0], days[1], days[2], days[3], days[4]],
     gaps: [[9; 5]; 5],
     is_party: [[false; 3]; 5],
     marks: [],
