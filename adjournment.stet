@@ -61,6 +61,7 @@ pub unique type Court {
   claim every method except [link] { identical(@schedule.gaps, old @schedule.gaps) }
   claim every method except [mark_days, clear_days] { identical(@absences, old @absences) }
   claim every method except [set_daily_limit] { @daily_limit == old @daily_limit }
+  claim every method except [fix, release] { identical(@schedule.fixed, old @schedule.fixed) }
   claim every method except [adjourn] {
     every id: HearingId {
       if (old self).hearing(id) is some(before) { @hearing(id) == before }
@@ -106,6 +107,7 @@ pub fn Court.new(take calendar: Calendar, notice_days: Days) -> Court {
 // Records a hearing as it's listed now. Its date doesn't have to be a court day.
 pub fn Court.add_hearing(edit self, take title: Text, date: Date) -> HearingId {
   claim (old self).hearing(result) is none and @hearing(result) == Hearing { title, date }
+  claim not @schedule.fixed.has(result)
 
   @schedule.add(Hearing { title, date })
 }
@@ -270,6 +272,34 @@ pub fn Court.set_daily_limit(edit self, limit: DailyLimit?) {
   claim @daily_limit == limit
 
   @daily_limit = limit
+}
+
+// Keeps `hearing` on its date until it's released. It moves nothing and sends nothing.
+pub fn Court.fix(edit self, hearing: HearingId) fails Refusal {
+  claim if @hearing(hearing) is none { fails :unknown_hearing } else { succeeds }
+  claim every id: HearingId {
+    @schedule.fixed.has(id) == ((old @schedule).fixed.has(id) or (succeeds and id == hearing))
+  }
+
+  @schedule.set_fixed(hearing, true)
+}
+
+// Lets `hearing` move again, however often it was fixed.
+pub fn Court.release(edit self, hearing: HearingId) fails Refusal {
+  claim if @hearing(hearing) is none { fails :unknown_hearing } else { succeeds }
+  claim every id: HearingId {
+    @schedule.fixed.has(id) == ((old @schedule).fixed.has(id) and id != hearing)
+  }
+
+  @schedule.set_fixed(hearing, false)
+}
+
+pub fn Court.is_fixed(self, hearing: HearingId) -> Bool fails Refusal {
+  claim if @hearing(hearing) is none { fails :unknown_hearing } else { succeeds }
+  claim if succeeds { result == @schedule.fixed.has(hearing) }
+
+  if not @schedule.hearings.has(hearing) { fail :unknown_hearing }
+  @schedule.fixed.has(hearing)
 }
 
 // Returns the earliest date, on or after `start`, that passes all the checks on a clerk's date, or

@@ -56,8 +56,12 @@ pub type Schedule {
 
   // From each predecessor to each hearing that depends on it.
   pub readonly gaps: ManyToMany<Hearing, Hearing, Days> = ManyToMany.new(),
+
+  // The hearings whose dates mustn't change.
+  pub readonly fixed: Set<HearingId> = Set(),
 }
   claim @gaps.joins(@hearings, @hearings)
+  claim every id in @fixed { @hearings.has(id) }
 
   // A hearing always follows each of its predecessors by at least the required gap.
   claim every predecessor: HearingId {
@@ -102,6 +106,11 @@ pub fn Schedule.link(edit self, predecessor: HearingId, dependent: HearingId, ga
     edit kept = @gaps.at(predecessor, dependent)
     kept = max(kept, gap)
   }
+}
+
+pub fn Schedule.set_fixed(edit self, id: HearingId, is_fixed: Bool) {
+  if not @hearings.has(id) { fail Refusal.unknown_hearing }
+  if is_fixed { @fixed.add(id) } else { @fixed.swap_remove(id) }
 }
 
 // Returns those of `ids` that are listed within `span`, soonest first.

@@ -1,0 +1,114 @@
+// A hearing's date never changes while it's fixed.
+import ../dates { march }
+import ../post { FakePost, Post, post_to }
+
+import adjournment { Calendar, Court, Hearing, HearingId, PartyId, session }
+import idmap { Id }
+import time { days_between }
+
+with Post = FakePost {}
+
+type Listing { court: Court, trial: HearingId, sentencing: HearingId, defence: PartyId }
+
+// Trial is on Monday the 8th, and Sentencing follows it by a week. The Defence is a party to both.
+fn Listing.new() -> Listing {
+  calendar = Calendar.new([:monday, :tuesday, :wednesday, :thursday, :friday], holidays: [])
+  var court = Court.new(calendar, notice_days: 14)
+  trial = court.add_hearing("Trial", march(8))
+  sentencing = court.add_hearing("Sentencing", march(15))
+  court.link(trial, sentencing, gap: 7)
+
+  defence = court.add_party("Defence", notice => post_to("chambers", notice))
+  court.join(defence, trial)
+  court.join(defence, sentencing)
+  Listing { court, trial, sentencing, defence }
+}
+
+fn Listing.day_of(self, hearing: HearingId) -> Int {
+  listed = @court.hearing(hearing) else panic("no hearing is lost")
+  days_between(march(0), listed.date)
+}
+
+// Adjourns a hearing as its preview said, and returns the new days in order.
+fn Listing.adjourn(edit self, hearing: HearingId, day: Int) -> List<Int> {
+  moves = @court.preview(hearing, march(day), today: march(1))
+  expect @court.adjourn(hearing, march(day), today: march(1)) == :all_sent(moves)
+  moves.map(move => @day_of(move.hearing))
+}
+
+fn letters() -> List<Text> { Post.sent.map(((_, notice)) => "{notice}") }
+
+const both_letters: List<Text> = [
+  "Trial has moved from 2027-03-08 to 2027-03-22",
+  "Sentencing has moved from 2027-03-15 to 2027-03-29",
+]
+
+test "one release is enough, and then it's as if the hearing had never been fixed" {
+  session(() => {
+    var listing = Listing.new()
+    for _ in 0..2 { listing.court.fix(listing.trial) }
+    expect listing.court.is_fixed(listing.trial)
+    for _ in 0..2 {
+      listing.court.release(listing.trial)
+      expect not listing.court.is_fixed(listing.trial)
+    }
+
+    expect listing.court.next_date(listing.trial, march(2), today: march(1)) == march(15)
+    expect listing.adjourn(listing.trial, 22) == [22, 29]
+  })
+
+  expect letters() == both_letters
+}
+
+test "a hearing that follows a fixed one can be adjourned" {
+  session(() => {
+    var listing = Listing.new()
+    listing.court.fix(listing.trial)
+    expect listing.adjourn(listing.sentencing, 22) == [22]
+    expect listing.day_of(listing.trial) == 8 and listing.court.is_fixed(listing.trial)
+  })
+
+  expect letters() == ["Sentencing has moved from 2027-03-15 to 2027-03-22"]
+}
+
+test "a fixed hearing counts toward the limit, and can be joined, marked and linked" {
+  session(() => {
+    var listing = Listing.new()
+    listing.court.set_daily_limit(1)
+    mention = listing.court.add_hearing("Mention", march(29))
+    listing.court.fix(mention)
+    expect listing.adjourn(listing.trial, 22) == [22, 30] and listing.day_of(mention) == 29
+
+    listing.court.join(listing.defence, mention)
+    expect listing.court.mark_days(listing.defence, march(29), march(29)) == [mention]
+    listing.court.link(listing.trial, mention, gap: 7)
+    listing.court.link(mention, listing.sentencing, gap: 1)
+  })
+}
+
+test "a notice that's owed for a fixed hearing can be sent again" {
+  Post.down.add("chambers")
+  session(() => {
+    var listing = Listing.new()
+    outcome = listing.court.adjourn(listing.trial, march(22), today: march(1))
+    expect outcome is :some_unsent(_, unsent) and unsent.size == 2
+    listing.court.fix(listing.trial)
+    listing.court.fix(listing.sentencing)
+    expect Post.send.calls.size == 2
+
+    listing.court.set_notifier(listing.defence, notice => post_to("by hand", notice))
+    for _ in 0..2 { expect listing.court.resend(today: march(2)).is_empty() }
+  })
+
+  expect letters() == both_letters
+}
+
+test "an unknown hearing can't be fixed, released or read" {
+  session(() => {
+    var listing = Listing.new()
+    unknown = Id.from_number<Hearing>(99)
+    expect listing.court.fix(unknown) fails :unknown_hearing
+    expect listing.court.release(unknown) fails :unknown_hearing
+    expect listing.court.is_fixed(unknown) fails :unknown_hearing
+  })
+}
