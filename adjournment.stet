@@ -8,7 +8,7 @@ import ./absences { Absences, are_in_order_and_apart, covers }
 import ./backlog
 import ./calendar
 import ./cascade { Adjournment }
-import ./links { move_together }
+import ./links { is_held_in_place, move_together }
 import ./notices {
   Parties, has_true_names, is_excused, is_never_ahead, is_owed, is_told_or_reported,
 }
@@ -303,7 +303,8 @@ pub fn Court.is_fixed(self, hearing: HearingId) -> Bool fails Refusal {
 }
 
 // Returns the earliest date, on or after `start`, that passes all the checks on a clerk's date, or
-// none if none does. Adjourning to it is still refused if a dependent hearing has no day left.
+// none if none does, as for a fixed hearing. Adjourning to it is still refused if a dependent
+// hearing has no day left.
 pub fn Court.next_date(self, hearing: HearingId, start: Date, today: Date) -> Date? fails Refusal {
   claim terminates
   claim if @hearing(hearing) is none { fails :unknown_hearing } else { succeeds }
@@ -325,8 +326,13 @@ pub fn Court.preview(self, hearing: HearingId, new_date: Date, today: Date) -> L
     fails Refusal {
   claim terminates
 
-  // A refusal gives the first rule that the clerk's date breaks.
-  claim if @date_refusal(hearing, new_date, today) is some(reason) {
+  // A fixed hearing is refused whatever the date. Otherwise a refusal gives the first rule that the
+  // clerk's date breaks.
+  claim if @schedule.fixed.has(hearing) { fails :fixed(id, _) and id == hearing }
+  claim if fails :fixed(id, title) { @schedule.fixed.has(id) and @hearing(id)?.title == title }
+  claim if is_held_in_place(@schedule, hearing) {
+    fails :fixed(id, _) and move_together(@schedule, hearing, id)
+  } else if @date_refusal(hearing, new_date, today) is some(reason) {
     fails refusal and refusal == reason
   } else if @is_anyone_away(hearing, new_date) {
     fails :cannot_attend(party, name)
@@ -560,7 +566,8 @@ spec fn Court.date_refusal(self, hearing: HearingId, new_date: Date, today: Date
 }
 
 spec fn Court.passes_checks(self, hearing: HearingId, date: Date, today: Date) -> Bool {
-  @date_refusal(hearing, date, today) is none
+  not is_held_in_place(@schedule, hearing)
+    and @date_refusal(hearing, date, today) is none
     and not @is_anyone_away(hearing, date)
     and @has_room(hearing, date)
 }

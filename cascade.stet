@@ -5,7 +5,10 @@ import ./absences { Absences }
 import ./audit { keeps_the_rules }
 import ./backlog { Backlog, DailyLimit }
 import ./calendar { Calendar, Days }
-import ./links { chains_are_in_order, chains_keep_order, circle_of, leads_to, move_together }
+import ./links {
+  chains_are_in_order, chains_keep_order, circle_of, fixed_in_circle, is_held_in_place, leads_to,
+  move_together,
+}
 import ./notices { Parties, PartyId }
 import ./schedule {
   HearingId, NewDates, Refusal, Schedule, are_gaps_kept, date_of, fits_limit, is_gap_kept,
@@ -48,6 +51,10 @@ pub fn Adjournment.plan(self, today: Date, notice_days: Days) -> NewDates {
   }
 
   listed = @schedule.hearings.get(@hearing) else fail Refusal.unknown_hearing
+  if fixed_in_circle(@schedule, @hearing) is some(id) {
+    fail Refusal.fixed(id, @schedule.hearings.at(id).title)
+  }
+
   if @date <= listed.date { fail Refusal.not_later(listed.date) }
   if not @calendar.is_court_day(@date) { fail Refusal.not_a_court_day }
   if days_between(today, @date) < notice_days { fail Refusal.too_little_notice(notice_days) }
@@ -79,6 +86,7 @@ pub fn Adjournment.next_date(self, today: Date, notice_days: Days) -> Date? {
   }
 
   listed = @schedule.hearings.get(@hearing) else fail Refusal.unknown_hearing
+  if fixed_in_circle(@schedule, @hearing) is not none { return none }
   parties = @parties.of(circle_of(@schedule, @hearing))
   prove every day: Date {
     @suits(parties, day) == (@calendar.is_court_day(day) and @can_all_attend(day))
@@ -271,6 +279,7 @@ pub spec fn Adjournment.can_attend(self, id: HearingId, date: Date) -> Bool {
 // The clerk could give `date` in place of this adjournment's own.
 pub spec fn Adjournment.passes(self, date: Date, today: Date, notice_days: Days) -> Bool {
   @can_move(@hearing, date)
+    and not is_held_in_place(@schedule, @hearing)
     and days_between(today, date) >= notice_days
     and @can_all_attend(date)
     and @has_room_on(date)

@@ -22,6 +22,21 @@ pub fn circle_of(schedule: Schedule, hearing: HearingId) -> List<HearingId> {
   circle.into_list()
 }
 
+// Returns `hearing` if it's fixed, or else a fixed hearing that moves together with it.
+pub fn fixed_in_circle(schedule: Schedule, hearing: HearingId) -> HearingId? {
+  proved require schedule.hearings.has(hearing)
+  claim (result is not none) == is_held_in_place(schedule, hearing)
+  claim if result is some(id) {
+    schedule.fixed.has(id) and move_together(schedule, hearing, id)
+  }
+
+  claim if schedule.fixed.has(hearing) { result == hearing }
+
+  if schedule.fixed.is_empty() { return none }
+  if schedule.fixed.has(hearing) { return hearing }
+  circle_of(schedule, hearing).first_where(id => schedule.fixed.has(id))
+}
+
 // Returns `hearing` and all that follow it, in their circles. Most are a circle of one.
 pub fn circles_from(schedule: Schedule, hearing: HearingId) -> List<List<HearingId>> {
   proved require schedule.hearings.has(hearing)
@@ -97,6 +112,13 @@ fn reach(
   }
 
   found
+}
+
+// It's fixed, or moves together with a hearing that is.
+pub spec fn is_held_in_place(schedule: Schedule, hearing: HearingId) -> Bool {
+  any id: HearingId {
+    schedule.fixed.has(id) and move_together(schedule, hearing, id)
+  }
 }
 
 pub spec fn move_together(schedule: Schedule, a: HearingId, b: HearingId) -> Bool {

@@ -26,6 +26,7 @@ pub type Refusal =
   | ends_before_start
   | cannot_attend(party: PartyId, name: Text)
   | no_room(daily_limit: Int)
+  | fixed(hearing: HearingId, title: Text)
 
 Refusal is Shown {
   fn text(self) -> Text {
@@ -47,6 +48,7 @@ Refusal is Shown {
       :cannot_attend(_, name) => "{name} can't attend on that day"
       :no_room(daily_limit) =>
         "that day has no room, with a limit of {daily_limit.with_noun("hearing", "hearings")} a day"
+      :fixed(_, title) => "{title} is fixed to its date, and can't be moved"
     }
   }
 }

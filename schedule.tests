@@ -62,6 +62,10 @@ test "each refusal tells the clerk why" {
       "Probation can't attend on that day",
     ),
     (Refusal.no_room(2), "that day has no room, with a limit of 2 hearings a day"),
+    (
+      Refusal.fixed(Id.from_number<Hearing>(1), "Trial"),
+      "Trial is fixed to its date, and can't be moved",
+    ),
   )
 
   expect "{refusal}" == message

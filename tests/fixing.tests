@@ -2,7 +2,7 @@
 import ../dates { march }
 import ../post { FakePost, Post, post_to }
 
-import adjournment { Calendar, Court, Hearing, HearingId, PartyId, session }
+import adjournment { Calendar, Court, DailyLimit, Hearing, HearingId, PartyId, Refusal, session }
 import idmap { Id }
 import time { days_between }
 
@@ -36,12 +36,65 @@ fn Listing.adjourn(edit self, hearing: HearingId, day: Int) -> List<Int> {
   moves.map(move => @day_of(move.hearing))
 }
 
+// Returns why a hearing can't be adjourned to `day`, which its preview has to say too. Trial and
+// Sentencing have to be where they started, with nothing sent.
+fn Listing.refusal(edit self, hearing: HearingId, day: Int) -> Refusal {
+  _ = @court.adjourn(hearing, march(day), today: march(1)) catch refusal {
+    expect @court.preview(hearing, march(day), today: march(1)) fails previewed
+      and previewed == refusal
+    expect @day_of(@trial) == 8 and @day_of(@sentencing) == 15 and Post.send.calls.is_empty()
+    return refusal
+  }
+
+  panic("the adjournment wasn't refused")
+}
+
 fn letters() -> List<Text> { Post.sent.map(((_, notice)) => "{notice}") }
 
 const both_letters: List<Text> = [
   "Trial has moved from 2027-03-08 to 2027-03-22",
   "Sentencing has moved from 2027-03-15 to 2027-03-29",
 ]
+
+test "a fixed hearing can't be adjourned, whatever the date, and has no next date" {
+  session(() => {
+    var listing = Listing.new()
+    (trial, sentencing) = (listing.trial, listing.sentencing)
+    expect not listing.court.is_fixed(trial) and not listing.court.is_fixed(sentencing)
+    listing.court.fix(trial)
+    expect listing.court.is_fixed(trial) and not listing.court.is_fixed(sentencing)
+    for day in [22, 27, 5, 9] { expect listing.refusal(trial, day) == :fixed(trial, "Trial") }
+    expect listing.court.next_date(trial, march(2), today: march(1)) is none
+  })
+}
+
+test "a hearing whose date has passed can be fixed" {
+  session(() => {
+    var listing = Listing.new()
+    bail = listing.court.add_hearing("Bail", march(-10))
+    listing.court.fix(bail)
+    expect listing.refusal(bail, 22) == :fixed(bail, "Bail")
+  })
+}
+
+test "a hearing that moves together with a fixed one is held by it" {
+  session(() => {
+    var listing = Listing.new()
+    listing.court.set_daily_limit(each<DailyLimit?>(none, 1, 2))
+    plea = listing.court.add_hearing("Plea", march(8))
+    listing.court.link(listing.trial, plea, gap: 0)
+    listing.court.link(plea, listing.trial, gap: 0)
+    listing.court.fix(plea)
+    for day in [22, 27] {
+      expect listing.refusal(listing.trial, day) == :fixed(plea, "Plea")
+    }
+
+    expect listing.court.next_date(listing.trial, march(2), today: march(1)) is none
+
+    listing.court.fix(listing.trial)
+    expect listing.refusal(listing.trial, 22) == :fixed(listing.trial, "Trial")
+  })
+}
 
 test "one release is enough, and then it's as if the hearing had never been fixed" {
   session(() => {
