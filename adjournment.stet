@@ -73,6 +73,11 @@ pub unique type Court {
     }
   }
 
+  // A hearing's date never changes while it's fixed.
+  claim every method {
+    every id in old @schedule.fixed { @hearing(id) == (old self).hearing(id) }
+  }
+
   // What a party knows changes with each delivery and at no other time, so a notice stays owed
   // until it's delivered, and no longer.
   claim every method except [join] { records_deliveries(old self, self) }
@@ -304,7 +309,7 @@ pub fn Court.is_fixed(self, hearing: HearingId) -> Bool fails Refusal {
 
 // Returns the earliest date, on or after `start`, that passes all the checks on a clerk's date, or
 // none if none does, as for a fixed hearing. Adjourning to it is still refused if a dependent
-// hearing has no day left.
+// hearing has no day left, or is fixed and would have to move.
 pub fn Court.next_date(self, hearing: HearingId, start: Date, today: Date) -> Date? fails Refusal {
   claim terminates
   claim if @hearing(hearing) is none { fails :unknown_hearing } else { succeeds }
@@ -342,7 +347,7 @@ pub fn Court.preview(self, hearing: HearingId, new_date: Date, today: Date) -> L
   } else if not @has_room(hearing, new_date) {
     fails :no_room(limit) and @daily_limit == limit
   } else {
-    succeeds or fails :no_court_day(_)
+    succeeds or fails :no_court_day(_) or fails :fixed(_, _)
   }
 
   list_moves(@schedule, @adjournment(hearing, new_date).plan(today, @notice_days))

@@ -22,7 +22,8 @@ fn is_fair_move(adjournment: Adjournment, id: HearingId, date: Date) -> Bool {
   claim result == (adjournment.can_move(id, date) and date >= adjournment.date)
 
   listed = adjournment.schedule.hearings.get(id) else return false
-  date > listed.date
+  not adjournment.schedule.fixed.has(id)
+    and date > listed.date
     and date >= adjournment.date
     and adjournment.calendar.is_court_day(date)
     and adjournment.absences.among(adjournment.parties.known_dates.rights_of(id), date) is none

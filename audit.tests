@@ -9,11 +9,13 @@ import ./recipient { Party }
 
 // The first hearing is adjourned from the 8th to the 22nd, with a limit of 1. The second, on the
 // 15th, follows it by 2 days, and its party is away on the 25th. The others aren't linked, and are
-// on the 26th and the 2nd. A move is a hearing's position and its new day.
+// on the 26th, the 2nd and the 3rd. The last is fixed. A move is a hearing's position and its new
+// day.
 fn passes(moves: [(Int, Int)]) -> Bool {
   var schedule = Schedule.new(), parties = Parties.new(), absences = Absences.new()
-  ids = [8, 15, 26, 2].map(day => schedule.add(Hearing { title: "day {day}", date: march(day) }))
+  ids = [8, 15, 26, 2, 3].map(day => schedule.add(Hearing { title: "day {day}", date: march(day) }))
   schedule.link(ids[0], ids[1], gap: 2)
+  schedule.set_fixed(ids[4], true)
   party = Id.from_number<Party>(1)
   parties.join(party, ids[1], march(15))
   absences.mark(party, Span { first: march(25), last: march(25) })
@@ -44,4 +46,6 @@ test "dates pass only if they keep every rule" {
   expect not passes([(0, 22), (1, 27)])           // It's a Saturday.
   expect not passes([(0, 22), (1, 24), (2, 23)])  // A hearing is brought forward.
   expect not passes([(0, 22), (1, 24), (3, 3)])   // The notice might be short.
+  expect passes([(0, 22), (1, 24), (3, 30)])
+  expect not passes([(0, 22), (1, 24), (4, 30)])  // That one is fixed.
 }

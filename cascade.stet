@@ -147,7 +147,7 @@ fn Adjournment.first_usable_day(self, parties: [PartyId], start: Date, days: Day
 fn reflow(adjournment: Adjournment) -> NewDates {
   proved require adjournment.can_move(adjournment.hearing, adjournment.date)
   proved require adjournment.can_all_attend(adjournment.date)
-  claim succeeds or fails :no_court_day(_)
+  claim succeeds or fails refusal and adjournment.is_obstacle(refusal)
   claim if succeeds { adjournment.allows(result) }
   claim if succeeds {
     every _, date in result { days_between(adjournment.date, date) >= 0 }
@@ -177,7 +177,7 @@ fn reflow(adjournment: Adjournment) -> NewDates {
 fn Cascade.push_dependents(edit self, adjournment: Adjournment, move: Move) {
   proved require adjournment.forces(@new_dates) and @new_dates.get(move.hearing) == move.new_date
   claim if succeeds { adjournment.forces(@new_dates) }
-  claim succeeds or fails :no_court_day(_)
+  claim succeeds or fails refusal and adjournment.is_obstacle(refusal)
   claim @work_left(adjournment.schedule) <= (old self).work_left(adjournment.schedule)
   claim if fails {
     every other: NewDates { not adjournment.allows(other) }
@@ -209,6 +209,7 @@ fn Cascade.push_dependents(edit self, adjournment: Adjournment, move: Move) {
     if days_between(move.new_date, @new_dates.get(dependent) else listed.date) >= gap { continue }
 
     proof dependent_must_wait(adjournment, @new_dates, move, dependent)
+    if schedule.fixed.has(dependent) { fail Refusal.fixed(dependent, listed.title) }
     parties: List<PartyId> = if adjournment.absences.may_have_any() {
       adjournment.parties.known_dates.rights_of(dependent)
     } else {
@@ -250,8 +251,8 @@ fn settles_first(a: Move, b: Move) -> Bool {
   if a.old_date == b.old_date { a.new_date > b.new_date } else { a.old_date < b.old_date }
 }
 
-// The adjourned hearing is on the clerk's date, every move is to a later court day that its parties
-// can attend, and every gap is kept.
+// The adjourned hearing is on the clerk's date, no fixed hearing moves, every move is to a later
+// court day that its parties can attend, and every gap is kept.
 pub spec fn Adjournment.allows(self, new_dates: NewDates) -> Bool {
   new_dates.get(@hearing) == @date
     and (every id: HearingId {
@@ -262,8 +263,15 @@ pub spec fn Adjournment.allows(self, new_dates: NewDates) -> Bool {
 
 pub spec fn Adjournment.can_move(self, id: HearingId, date: Date) -> Bool {
   @schedule.hearings.has(id)
+    and not @schedule.fixed.has(id)
     and days_between(@schedule.hearings.at(id).date, date) > 0
     and @is_usable(id, date)
+}
+
+// A dependent hearing can refuse an adjournment in these two ways.
+spec fn Adjournment.is_obstacle(self, refusal: Refusal) -> Bool {
+  :fixed(id, title) = refusal else return refusal is :no_court_day(_)
+  @schedule.fixed.has(id) and @schedule.hearings.get(id)?.title == title
 }
 
 pub spec fn Adjournment.is_usable(self, id: HearingId, date: Date) -> Bool {

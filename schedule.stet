@@ -132,9 +132,9 @@ pub fn Schedule.within(self, span: Span, ids: [HearingId]) -> List<HearingId> {
 
 // Moves the hearings all at once, since a gap may not hold until they have all moved.
 pub fn Schedule.move_all(edit self, new_dates: NewDates) {
-  proved require every id, _ in new_dates { @hearings.has(id) }
+  proved require every id, _ in new_dates { @hearings.has(id) and not @fixed.has(id) }
   proved require every id: HearingId { are_gaps_kept(self, new_dates, id) }
-  claim identical(@gaps, old @gaps)
+  claim identical(@gaps, old @gaps) and identical(@fixed, old @fixed)
   claim every id: HearingId { @hearings.has(id) == (old @hearings).has(id) }
   claim every id: HearingId {
     if @hearings.has(id) { @hearings.at(id).date == date_of(old self, new_dates, id) }

@@ -165,3 +165,32 @@ test "an unknown hearing can't be fixed, released or read" {
     expect listing.court.is_fixed(unknown) fails :unknown_hearing
   })
 }
+
+test "an adjournment that would push a fixed hearing is refused until that's released" {
+  session(() => {
+    var listing = Listing.new()
+    listing.court.fix(listing.sentencing)
+    expect listing.refusal(listing.trial, 22) == :fixed(listing.sentencing, "Sentencing")
+    expect listing.refusal(listing.trial, 27) == :not_a_court_day
+    expect listing.court.next_date(listing.trial, march(2), today: march(1)) == march(15)
+
+    listing.court.release(listing.sentencing)
+    expect listing.adjourn(listing.trial, 22) == [22, 29]
+  })
+}
+
+test "the slack before a fixed hearing can be used up, but no more" {
+  session(() => {
+    var listing = Listing.new()
+    review = listing.court.add_hearing("Review", march(31))
+    listing.court.link(listing.sentencing, review, gap: 2)
+    listing.court.fix(review)
+    expect listing.refusal(listing.trial, 23) == :fixed(review, "Review")
+
+    _ = listing.court.mark_days(listing.defence, march(29), march(29))
+    expect listing.refusal(listing.trial, 22) == :fixed(review, "Review")
+
+    listing.court.clear_days(listing.defence, march(29), march(29))
+    expect listing.adjourn(listing.trial, 22) == [22, 29] and listing.day_of(review) == 31
+  })
+}
