@@ -3,6 +3,9 @@
 // The adjourned hearing and all that follow it start without a place. Once everything that a
 // hearing follows has one, it keeps its old day if its gaps still hold, and otherwise it queues for
 // a later one. So a hearing that may be leaving a day never holds a place there.
+//
+// A fixed hearing can't be leaving, so it holds its place from the start. The gaps before it are
+// left for the caller to check.
 import ./calendar { Days }
 import ./cascade { Adjournment }
 import ./links { circles_from }
@@ -58,6 +61,7 @@ pub fn Backlog.new(
   var blocked = Map<Turn, Wait>()
   for id, turn in turns {
     for dependent in schedule.gaps.rights_of(id) {
+      if schedule.fixed.has(dependent) { continue }
       dependent_turn = turn_of(turns, dependent)
       if dependent_turn == turn { continue }
       edit group = groups.get(turn) else panic("each turn has a group")

@@ -68,8 +68,26 @@ pub fn Adjournment.plan(self, today: Date, notice_days: Days) -> NewDates {
   backlog = Backlog.new(@schedule, @parties, @hearing, limit)
   if not backlog.has_room_on(@date) { fail Refusal.no_room(limit) }
   new_dates = backlog.fill_days(self)
+  check_gaps_before_fixed(self, new_dates)
   if not keeps_the_rules(self, new_dates, limit) { panic("the new dates keep every rule") }
   new_dates
+}
+
+// Fails if any of the moves comes too close to a fixed hearing that follows it.
+fn check_gaps_before_fixed(adjournment: Adjournment, new_dates: NewDates) {
+  claim succeeds or fails refusal and adjournment.is_obstacle(refusal)
+
+  schedule = adjournment.schedule
+  if schedule.fixed.is_empty() { return }
+  for id, date in new_dates {
+    for dependent in schedule.gaps.rights_of(id) {
+      listed = schedule.hearings.at(dependent)
+      if schedule.fixed.has(dependent)
+          and days_between(date, listed.date) < schedule.gaps.at(id, dependent) {
+        fail Refusal.fixed(dependent, listed.title)
+      }
+    }
+  }
 }
 
 // Returns the first date from this adjournment's on that would pass the checks in `plan`.

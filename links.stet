@@ -37,12 +37,15 @@ pub fn fixed_in_circle(schedule: Schedule, hearing: HearingId) -> HearingId? {
   circle_of(schedule, hearing).first_where(id => schedule.fixed.has(id))
 }
 
-// Returns `hearing` and all that follow it, in their circles. Most are a circle of one.
+// Returns `hearing` and all that it could push, in their circles. Most are a circle of one. A fixed
+// hearing isn't pushed, and so pushes nothing.
 pub fn circles_from(schedule: Schedule, hearing: HearingId) -> List<List<HearingId>> {
   proved require schedule.hearings.has(hearing)
 
-  followers = reach(schedule, hearing, :dependents, _ => true).into_list()
-  links = followers.flat_map(id => schedule.gaps.rights_of(id).map(dependent => (id, dependent)))
+  followers = reach(schedule, hearing, :dependents, id => not schedule.fixed.has(id)).into_list()
+  var links =
+    followers.flat_map(id => schedule.gaps.rights_of(id).map(dependent => (id, dependent)))
+  links.retain(((_, dependent)) => not schedule.fixed.has(dependent))
   graph.strongly_connected_components(followers, links)
 }
 

@@ -169,6 +169,7 @@ test "an unknown hearing can't be fixed, released or read" {
 test "an adjournment that would push a fixed hearing is refused until that's released" {
   session(() => {
     var listing = Listing.new()
+    listing.court.set_daily_limit(each<DailyLimit?>(none, 2))
     listing.court.fix(listing.sentencing)
     expect listing.refusal(listing.trial, 22) == :fixed(listing.sentencing, "Sentencing")
     expect listing.refusal(listing.trial, 27) == :not_a_court_day
@@ -182,6 +183,7 @@ test "an adjournment that would push a fixed hearing is refused until that's rel
 test "the slack before a fixed hearing can be used up, but no more" {
   session(() => {
     var listing = Listing.new()
+    listing.court.set_daily_limit(each<DailyLimit?>(none, 1))
     review = listing.court.add_hearing("Review", march(31))
     listing.court.link(listing.sentencing, review, gap: 2)
     listing.court.fix(review)
@@ -192,5 +194,45 @@ test "the slack before a fixed hearing can be used up, but no more" {
 
     listing.court.clear_days(listing.defence, march(29), march(29))
     expect listing.adjourn(listing.trial, 22) == [22, 29] and listing.day_of(review) == 31
+  })
+}
+
+test "a full day can push a hearing too close to a fixed one" {
+  session(() => {
+    var listing = Listing.new()
+    listing.court.set_daily_limit(1)
+    _ = listing.court.add_hearing("Mention", march(29))
+    review = listing.court.add_hearing("Review", march(31))
+    listing.court.link(listing.sentencing, review, gap: 2)
+    listing.court.fix(review)
+    expect listing.refusal(listing.trial, 22) == :fixed(review, "Review")
+  })
+}
+
+test "a fixed hearing holds its place on the clerk's day, though it follows the adjourned one" {
+  session(() => {
+    var listing = Listing.new()
+    listing.court.set_daily_limit(1)
+    listing.court.fix(listing.sentencing)
+    expect listing.refusal(listing.trial, 15) == :no_room(1)
+  })
+}
+
+// If Review counted as leaving the 29th, the pair would fill that day and push Sentencing past it.
+test "a fixed hearing holds its place while one that it follows is waiting" {
+  session(() => {
+    var listing = Listing.new()
+    listing.court.set_daily_limit(2)
+    pair = ["Bail", "Plea"].map(title => listing.court.add_hearing(title, march(15)))
+    for at, id in pair {
+      listing.court.link(listing.trial, id, gap: 7)
+      listing.court.link(id, pair[1 - at], gap: 0)
+    }
+
+    review = listing.court.add_hearing("Review", march(29))
+    listing.court.link(listing.sentencing, review, gap: 0)
+    listing.court.fix(review)
+    expect listing.adjourn(listing.trial, 22) == [22, 29, 30, 30]
+    expect listing.day_of(listing.sentencing) == 29 and listing.day_of(review) == 29
   })
 }
