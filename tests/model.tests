@@ -55,6 +55,8 @@ type Step =
   | mark(PartyNumber, Day, length: FewDays)
   | clear(PartyNumber, Day, length: FewDays)
   | set_limit(SmallLimit?)
+  | fix(HearingNumber)
+  | release(HearingNumber)
   | next_date(HearingNumber, start: Day)
   | restart(is_reversed: Bool)
 
@@ -69,6 +71,7 @@ type Model {
   hearings_and_parties: Set<(Int, Int)> = Set(),
   parties_and_marked_days: Set<(Int, Int)> = Set(),
   limit: SmallLimit? = none,
+  fixed: Set<Int> = Set(),
   today: Int = 0,
   down: Set<Text> = Set(),
   garbled: Set<Text> = Set(),
@@ -135,6 +138,23 @@ fn Model.followers(self, hearing: Int) -> Set<Int> {
 
 fn Model.circle(self, hearing: Int) -> List<Int> {
   @followers(hearing).keys().filter(other => @followers(other).has(hearing))
+}
+
+// The hearing itself if it's fixed, or else the fixed hearings that would have to go with it.
+fn Model.holding(self, hearing: Int) -> List<Int> {
+  if @fixed.has(hearing) { [hearing] } else { @circle(hearing).filter(it => @fixed.has(it)) }
+}
+
+// A link can't push a fixed hearing. It can only be broken, which refuses the adjournment.
+fn Model.without_links_to_fixed(self) -> Model {
+  Model { ..self, links: @links.filter(link => not @fixed.has(link.dependent)) }
+}
+
+// The fixed hearings whose gaps `days` would break.
+fn Model.in_the_way(self, days: [Int]) -> List<Int> {
+  @links
+    .filter(link => @fixed.has(link.dependent) and breaks(days, link))
+    .map(link => link.dependent)
 }
 
 // The parties to `hearings` who can't attend on `day`.
@@ -252,14 +272,27 @@ fn Model.accepts(self, hearing: Int, day: Int) -> Bool {
 }
 
 fn Model.next_day(self, hearing: Int, start: Int) -> Int? {
+  if not @holding(hearing).is_empty() { return none }
   if @limit is some(limit) and @circle(hearing).size > limit { return none }
+  pushing = @without_links_to_fixed()
   var day = start
   while not @setup.is_past_the_end(day) {
-    if @accepts(hearing, day) { return day }
+    if pushing.accepts(hearing, day) { return day }
     day += 1
   }
 
   none
+}
+
+// The days that the adjournment would give with nothing fixed, if it would succeed and move none of
+// the fixed hearings. Fixing them must then make no difference.
+fn Model.would_spare_the_fixed(self, hearing: Int, day: Int) -> List<Int>? {
+  if @fixed.is_empty() { return none }
+  unfixed = Model { ..self, fixed: Set() }
+  if not unfixed.accepts(hearing, day) { return none }
+  days = unfixed.days_after(hearing, day)
+  if days.any(it => it == no_day or @setup.is_past_the_end(it)) { return none }
+  if @fixed.all(number => days[number] == @days[number]) { days } else { none }
 }
 
 // Checks the rules that must always hold against `days`, without regard to how they were chosen.
@@ -267,6 +300,7 @@ fn Model.expect_rules_kept(self, adjourned: Int, days: [Int]) {
   expect @links.all(link => days[link.dependent] - days[link.predecessor] >= link.gap)
   for number, day in days {
     if day == @days[number] { continue }
+    expect not @fixed.has(number)
     expect day > @days[number] and @is_usable([number], day)
     if @limit is some(limit) { expect days.count(it => it == day) <= limit }
     if number == adjourned or @links.any(link => link.gap == 0) { continue }
@@ -424,6 +458,16 @@ fn Pair.set_limit(edit self, limit: SmallLimit?) {
   @model.limit = limit
 }
 
+fn Pair.fix(edit self, hearing: Int) {
+  @court.fix(@hearings[hearing])
+  @model.fixed.add(hearing)
+}
+
+fn Pair.release(edit self, hearing: Int) {
+  @court.release(@hearings[hearing])
+  @model.fixed.swap_remove(hearing)
+}
+
 fn Pair.set_notifier(edit self, party: Int) {
   address = "care of {@model.addresses[party]}"
   @court.set_notifier(@parties[party], notice => post_to(address, notice))
@@ -452,6 +496,7 @@ fn Pair.restart(edit self, is_reversed: Bool) {
   for number in numbers_below(hearings.size, is_reversed) {
     listed = @court.hearing(@hearings[number]) else panic("no hearing is lost")
     hearings[number] = court.add_hearing(listed.title, listed.date)
+    if @court.is_fixed(@hearings[number]) { court.fix(hearings[number]) }
   }
 
   for number in numbers_below(@model.links.size, is_reversed) {
@@ -487,6 +532,18 @@ fn Pair.adjourn(edit self, hearing: Int, day: Int) {
   date = @model.setup.date(day)
   today = @model.setup.date(@model.today)
   preview_refusal = refusal_of(() => { _ = @court.preview(id, date, today) })
+  pushing = @model.without_links_to_fixed()
+  if @model.would_spare_the_fixed(hearing, day) is some(days) {
+    expect preview_refusal is none and pushing.days_after(hearing, day) == days
+  }
+
+  holding = @model.holding(hearing)
+  if not holding.is_empty() {
+    expect holding.any(number => preview_refusal == Refusal.fixed(@hearings[number], "{number}"))
+    expect refusal_of(() => { _ = @court.adjourn(id, date, today) }) == preview_refusal
+    return
+  }
+
   if @model.date_refusal(hearing, day) is some(refusal) {
     expect preview_refusal == refusal
     expect refusal_of(() => { _ = @court.adjourn(id, date, today) }) == refusal
@@ -501,18 +558,20 @@ fn Pair.adjourn(edit self, hearing: Int, day: Int) {
     return
   }
 
-  if @model.limit is some(limit) and @model.place(Map(), hearing, day, limit) is none {
+  if @model.limit is some(limit) and pushing.place(Map(), hearing, day, limit) is none {
     expect preview_refusal == Refusal.no_room(limit)
     expect refusal_of(() => { _ = @court.adjourn(id, date, today) }) == preview_refusal
     return
   }
 
-  // If several hearings have no court day left, the refusal may name any of them.
-  days = @model.days_after(hearing, day)
+  // If several hearings have no court day left or are fixed, the refusal may name any of them.
+  days = pushing.days_after(hearing, day)
   stranded = @model.numbers()
     .filter(number => days[number] == no_day or @model.setup.is_past_the_end(days[number]))
-  if not stranded.is_empty() {
+  in_the_way = @model.in_the_way(days)
+  if not stranded.is_empty() or not in_the_way.is_empty() {
     expect stranded.any(number => preview_refusal == Refusal.no_court_day(@model.hearing(number)))
+      or in_the_way.any(number => preview_refusal == Refusal.fixed(@hearings[number], "{number}"))
     expect refusal_of(() => { _ = @court.adjourn(id, date, today) }) == preview_refusal
     return
   }
@@ -581,6 +640,8 @@ fn Pair.take_step(edit self, step: Step) {
     :clear(party, first, length) =>
       @clear(party % party_count, first, @model.setup.at_most_last(first + length - 1))
     :set_limit(limit) => @set_limit(limit)
+    :fix(hearing) => @fix(hearing % hearing_count)
+    :release(hearing) => @release(hearing % hearing_count)
     :next_date(hearing, start) => @next_date(hearing % hearing_count, start)
     :restart(is_reversed) => @restart(is_reversed)
   }
@@ -592,6 +653,7 @@ fn Pair.expect_agreement(self, sent_before: Size) {
   setup = @model.setup
   for number, id in @hearings {
     expect @court.hearing(id) == @model.hearing(number)
+    expect @court.is_fixed(id) == @model.fixed.has(number)
     for party, party_id in @parties {
       expect @court.known_date(id, party_id)
         == @model.known_day(number, party).map(day => setup.date(day))
@@ -642,7 +704,7 @@ test "a court agrees with the model" (setup: Setup, steps: List<Step>) { compare
 
 // Generated steps seldom make hearings compete for a day, so these put eight of them close
 // together, with short gaps, and adjourn them by a few days at a time.
-fn crowding_steps(seed: u64, has_gaps_of_0: Bool) -> List<Step> {
+fn crowding_steps(seed: u64, has_gaps_of_0: Bool, has_fixtures: Bool) -> List<Step> {
   var rng = random.new(seed), steps = List<Step>()
   for _ in 0..3 { steps.push(:add_hearing(1 + rng.below(6))) }
   for _ in 0..rng.below(30) {
@@ -656,6 +718,11 @@ fn crowding_steps(seed: u64, has_gaps_of_0: Bool) -> List<Step> {
     steps.push(:join(rng.below(3), rng.below(8)))
     steps.push(:mark(rng.below(3), 1 + rng.below(16), length: 1 + rng.below(2)))
     steps.push(:set_limit(SmallLimit.of(rng.below(4))))
+    if has_fixtures {
+      steps.push(:fix(rng.below(8)))
+      steps.push(:release(rng.below(8)))
+    }
+
     steps.push(:restart(is_reversed: rng.below(2) == 0))
     steps.push(:next_date(rng.below(8), start: 1 + rng.below(8)))
     for _ in 0..3 { steps.push(:adjourn(rng.below(8), delay: 2 + rng.below(5))) }
@@ -664,13 +731,8 @@ fn crowding_steps(seed: u64, has_gaps_of_0: Bool) -> List<Step> {
   steps
 }
 
-test "a crowded court agrees with the model" (
-  era: Era,
-  days: [SmallLimit; 5],
-  seed: u64,
-  has_gaps_of_0: Bool,
-) {
-  setup = Setup {
+fn crowded_setup(era: Era, days: [SmallLimit; 5]) -> Setup {
+  Setup {
     era,
     closed_weekdays: [5, 6],
     sitting_days: [3, 4, 5, 8, 9, 10, 11, 12],
@@ -681,6 +743,22 @@ test "a crowded court agrees with the model" (
     is_party: [[false; 3]; 5],
     marks: [],
   }
+}
 
-  compare(setup, crowding_steps(seed, has_gaps_of_0))
+test "a crowded court agrees with the model" (
+  era: Era,
+  days: [SmallLimit; 5],
+  seed: u64,
+  has_gaps_of_0: Bool,
+) {
+  compare(crowded_setup(era, days), crowding_steps(seed, has_gaps_of_0, has_fixtures: false))
+}
+
+test "a crowded court with fixed hearings agrees with the model" (
+  era: Era,
+  days: [SmallLimit; 5],
+  seed: u64,
+  has_gaps_of_0: Bool,
+) {
+  compare(crowded_setup(era, days), crowding_steps(seed, has_gaps_of_0, has_fixtures: true))
 }
