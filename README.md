@@ -75,15 +75,15 @@ A notifier is a closure that's given a `Notice`. It may use files, the network o
 Call `resend` to try those again. Once a notice would leave less than the statutory days, it's reported as `:too_late` and isn't sent, and the clerk has to adjourn that hearing again. If a notifier fails after its message has gone out, `resend` repeats it, so one that can't be sure should drop repeats of the same party, hearing and new date.
 
 ## Restarts
-A Court is only kept in memory, for one session, and the package stores nothing. Keep the calendar, the notice period, the daily limit, the hearings, the links and the parties in your own records, with each party's marked days and the last date that they were given for each of their hearings. Use an id only with the Court that made it, since in another it may name a different hearing or party. So keep your own references, and take fresh ids when you rebuild. The order in which you record the hearings only matters between those with the same title and date, since under a limit the one recorded first gets the earlier place.
+A Court is only kept in memory, for one session, and the package stores nothing. Keep the calendar, the notice period, the daily limit, the hearings, which of them are fixed, the links and the parties in your own records, with each party's marked days and the last date that they were given for each of their hearings. Use an id only with the Court that made it, since in another it may name a different hearing or party. So keep your own references, and take fresh ids when you rebuild. The order in which you record the hearings only matters between those with the same title and date, since under a limit the one recorded first gets the earlier place.
 
-Save `marked_days` after you mark or clear, and `daily_limit` after you change it. If that write fails, rebuild from the records.
+Save `marked_days` after you mark or clear, `daily_limit` after you change it, and `is_fixed` after you fix or release. A rebuilt Court has nothing fixed until you fix it again. If one of those writes fails, rebuild from the records.
 
 To lose no notice, even in a crash partway through an adjournment:
 1. **When a party joins a hearing,** save their `known_date` with the join, even if nothing is owed. If they rejoined a rebuilt Court with no date, they'd be taken to know of every move.
 2. **Before `adjourn`,** save the new dates that `preview` returns, all in one write, and change nothing in between. If you saved them afterward, a crash could leave a party told of a move that your records don't have. If that write fails, don't adjourn, and rebuild from the records, since it may still have been saved.
 3. **After a notice has gone out,** and never before, save its `new_date` as that party's last date. The notifier is the best place. You can instead save each `known_date` when `adjourn` or `resend` returns, but then a crash repeats all that the call had sent.
-4. **At each start,** rebuild the Court with its marked days and limit, join each party with their saved date, and call `resend`. It reports any notice that has become too late.
+4. **At each start,** rebuild the Court with its marked days, limit and fixed hearings, join each party with their saved date, and call `resend`. It reports any notice that has become too late.
 
 A crash between sending a notice and saving that date repeats that one notice, since nothing says that it went. To rule that out too, do both in one transaction, or have whatever sends it drop repeats of the same party, hearing and new date.
 
@@ -91,7 +91,7 @@ This is demo/restart.stet, which writes listing.json in the folder where it's ru
 
 ```stet
 import court/adjournment {
-  Calendar, Court, DailyLimit, Days, HearingId, Notice, PartyId, Span, Undelivered,
+  Calendar, Court, DailyLimit, Days, HearingId, Notice, PartyId, Refusal, Span, Undelivered,
 }
 import io
 import json { Json }
@@ -104,6 +104,7 @@ data Records is Json {
   known_dates: Map<(Text, Text), Date>,
   marked_days: Map<Text, List<Span>> = Map(),
   daily_limit: DailyLimit? = none,
+  fixed: List<Text> = [],
 }
 
 fn load() -> Records { json.decode<Records>(io.read("listing.json")) }
@@ -165,6 +166,7 @@ fn Listing.start(today: Date, unreachable: Str = "") -> Listing {
     for span in spans { _ = listing.court.mark_days(party, span.first, span.last) }
   }
 
+  for title in records.fixed { listing.court.fix(listing.id_of(title)) }
   listing.court.set_daily_limit(records.daily_limit)
   for entry in listing.court.resend(today) { Console.print("{entry}") }
   listing
@@ -189,6 +191,13 @@ fn Listing.save_marks_and_limit(self) {
   var records = load()
   for name, party in @parties { records.marked_days[name] = @court.marked_days(party) }
   records.daily_limit = @court.daily_limit
+  save(records)
+}
+
+// Call this after fixing or releasing a hearing.
+fn Listing.save_fixed(self) {
+  var records = load()
+  records.fixed = @hearings.keys().filter(title => @court.is_fixed(@id_of(title)))
   save(records)
 }
 
@@ -227,6 +236,16 @@ fn main() {
   adjournment.session(() => {
     var listing = Listing.start(today: march(4))
     listing.adjourn("Trial", march(23), today: march(4))
+    listing.court.fix(listing.id_of("Sentencing"))
+    listing.save_fixed()
+  })
+
+  Console.print("Sentencing is then fixed, and stays so after a restart.")
+  adjournment.session(() => {
+    var listing = Listing.start(today: march(5))
+    listing.adjourn("Trial", march(26), today: march(5)) catch Refusal(refusal) {
+      Console.print("Trial can't be adjourned: {refusal}")
+    }
   })
 }
 ```
@@ -241,6 +260,8 @@ fn main() {
     To Crown: Trial has moved from 2027-03-22 to 2027-03-23
     To Defence: Trial has moved from 2027-03-22 to 2027-03-23
     To Probation: Sentencing has moved from 2027-03-29 to 2027-04-01
+    Sentencing is then fixed, and stays so after a restart.
+    Trial can't be adjourned: Sentencing is fixed to its date, and can't be moved
 
 ## What's proved
 Dates:

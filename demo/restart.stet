@@ -1,5 +1,5 @@
 import adjournment {
-  Calendar, Court, DailyLimit, Days, HearingId, Notice, PartyId, Span, Undelivered,
+  Calendar, Court, DailyLimit, Days, HearingId, Notice, PartyId, Refusal, Span, Undelivered,
 }
 import io
 import json { Json }
@@ -12,6 +12,7 @@ data Records is Json {
   known_dates: Map<(Text, Text), Date>,
   marked_days: Map<Text, List<Span>> = Map(),
   daily_limit: DailyLimit? = none,
+  fixed: List<Text> = [],
 }
 
 fn load() -> Records { json.decode<Records>(io.read("listing.json")) }
@@ -73,6 +74,7 @@ fn Listing.start(today: Date, unreachable: Str = "") -> Listing {
     for span in spans { _ = listing.court.mark_days(party, span.first, span.last) }
   }
 
+  for title in records.fixed { listing.court.fix(listing.id_of(title)) }
   listing.court.set_daily_limit(records.daily_limit)
   for entry in listing.court.resend(today) { Console.print("{entry}") }
   listing
@@ -97,6 +99,13 @@ fn Listing.save_marks_and_limit(self) {
   var records = load()
   for name, party in @parties { records.marked_days[name] = @court.marked_days(party) }
   records.daily_limit = @court.daily_limit
+  save(records)
+}
+
+// Call this after fixing or releasing a hearing.
+fn Listing.save_fixed(self) {
+  var records = load()
+  records.fixed = @hearings.keys().filter(title => @court.is_fixed(@id_of(title)))
   save(records)
 }
 
@@ -135,5 +144,15 @@ fn main() {
   adjournment.session(() => {
     var listing = Listing.start(today: march(4))
     listing.adjourn("Trial", march(23), today: march(4))
+    listing.court.fix(listing.id_of("Sentencing"))
+    listing.save_fixed()
+  })
+
+  Console.print("Sentencing is then fixed, and stays so after a restart.")
+  adjournment.session(() => {
+    var listing = Listing.start(today: march(5))
+    listing.adjourn("Trial", march(26), today: march(5)) catch Refusal(refusal) {
+      Console.print("Trial can't be adjourned: {refusal}")
+    }
   })
 }

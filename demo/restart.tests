@@ -30,6 +30,8 @@ test "the defence is told after the first restart, and not again after the secon
     "To Crown: Trial has moved from 2027-03-22 to 2027-03-23",
     "To Defence: Trial has moved from 2027-03-22 to 2027-03-23",
     "To Probation: Sentencing has moved from 2027-03-29 to 2027-04-01",
+    "Sentencing is then fixed, and stays so after a restart.",
+    "Trial can't be adjourned: Sentencing is fixed to its date, and can't be moved",
   ]
 }
 
@@ -110,7 +112,22 @@ test "marked days and the limit outlast a restart, even for a party with no hear
   })
 }
 
-test "records from before there were marked days or a limit still open" {
+test "a release outlasts a restart too" {
+  expect main() == 0
+  adjournment.session(() => {
+    var listing = Listing.start(today: march(5))
+    expect listing.court.is_fixed(listing.id_of("Sentencing"))
+    listing.court.release(listing.id_of("Sentencing"))
+    listing.save_fixed()
+  })
+
+  adjournment.session(() => {
+    listing = Listing.start(today: march(5))
+    for _, id in listing.hearings { expect not listing.court.is_fixed(id) }
+  })
+}
+
+test "records from before there were marked days, a limit or fixed hearings still open" {
   io.save(
     "listing.json",
     """
