@@ -105,11 +105,25 @@ fn away_for_years() {
   )
 }
 
+// Each hearing is followed by its own fixed one, with a century of slack.
+fn before_fixed(shape: Str, limit: DailyLimit?) {
+  var listing = Listing.new(limit)
+  for at, id in listing.dependents {
+    review = listing.court.add_hearing("Review {at}", march(36_500))
+    listing.court.link(id, review, gap: 7)
+    listing.court.fix(review)
+  }
+
+  listing.adjourn(shape, per_day: limit else hearing_count(), is_weekday)
+}
+
 fn main() {
   adjournment.session(() => {
     ten_a_day()
     away_on_fridays()
     pairs()
     away_for_years()
+    before_fixed("before fixed hearings", limit: none)
+    before_fixed("ten a day, before fixed hearings", limit: 10)
   })
 }
