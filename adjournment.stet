@@ -335,7 +335,7 @@ pub fn Court.preview(self, hearing: HearingId, new_date: Date, today: Date) -> L
   // clerk's date breaks.
   claim if @schedule.fixed.has(hearing) { fails :fixed(id, _) and id == hearing }
   claim if fails :fixed(id, title) { @schedule.fixed.has(id) and @hearing(id)?.title == title }
-  claim if is_held_in_place(@schedule, hearing) {
+  claim if @hearing(hearing) is not none and is_held_in_place(@schedule, hearing) {
     fails :fixed(id, _) and move_together(@schedule, hearing, id)
   } else if @date_refusal(hearing, new_date, today) is some(reason) {
     fails refusal and refusal == reason

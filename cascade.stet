@@ -51,6 +51,7 @@ pub fn Adjournment.plan(self, today: Date, notice_days: Days) -> NewDates {
   }
 
   listed = @schedule.hearings.get(@hearing) else fail Refusal.unknown_hearing
+  proof circle_has_to_move(self)
   if fixed_in_circle(@schedule, @hearing) is some(id) {
     fail Refusal.fixed(id, @schedule.hearings.at(id).title)
   }

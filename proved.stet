@@ -12,6 +12,8 @@ pub type Call =
   | add_party(name: Text, notifier: Notifier)
   | set_notifier(party: PartyId, notifier: Notifier)
   | join(party: PartyId, hearing: HearingId, known_date: Date?)
+  | fix(hearing: HearingId)
+  | release(hearing: HearingId)
   | adjourn(hearing: HearingId, new_date: Date, today: Date)
   | resend(today: Date)
 
@@ -37,6 +39,8 @@ pub fn make_calls(edit court: Court, calls: [Call]) {
       :add_party(name, notifier) => _ = court.add_party(name, notifier)
       :set_notifier(party, notifier) => court.set_notifier(party, notifier) catch _ {}
       :join(party, hearing, known_date) => court.join(party, hearing, known_date) catch _ {}
+      :fix(hearing) => court.fix(hearing) catch _ {}
+      :release(hearing) => court.release(hearing) catch _ {}
       :adjourn(hearing, new_date, today) => _ = court.adjourn(hearing, new_date, today) catch _ {
         continue
       }

@@ -50,6 +50,27 @@ proof fn circle_has_to_attend(adjournment: Adjournment) {
   }
 }
 
+// Any dates that keep the gaps move the whole circle, so none will do if one of it is fixed.
+proof fn circle_has_to_move(adjournment: Adjournment) {
+  claim every other: NewDates {
+    if adjournment.allows(other) {
+      not is_held_in_place(adjournment.schedule, adjournment.hearing)
+    }
+  }
+
+  (schedule, hearing) = (adjournment.schedule, adjournment.hearing)
+  prove every other: NewDates {
+    every id: HearingId {
+      if adjournment.allows(other) and move_together(schedule, hearing, id) {
+        not schedule.fixed.has(id)
+      }
+    }
+  } by {
+    chains_keep_order(schedule, other, hearing, id)
+    chains_are_in_order(schedule, id, hearing)
+  }
+}
+
 spec fn is_updated(before: NewDates, after: NewDates, hearing: HearingId, date: Date) -> Bool {
   every id: HearingId {
     if id == hearing { after.get(id) == date } else { after.get(id) == before.get(id) }
@@ -132,6 +153,7 @@ proof fn push_is_forced(
     new_date,
   )
   require is_updated(before, after, dependent, new_date)
+  require not adjournment.schedule.fixed.has(dependent)
   claim adjournment.forces(after)
 
   dependent_must_wait(adjournment, before, move, dependent)
