@@ -49,12 +49,13 @@ demo/main.stet also shows a refused date and a notifier that fails.
 | `mark_days(party, first, last)` | Marks days when they can't attend, both ends included. Returns their hearings on those days, soonest first, for the clerk to adjourn. |
 | `clear_days(party, first, last)`, `marked_days(party)` | Clears any span of days, and returns the `Span`s that are marked, in order. |
 | `set_daily_limit(limit)`, `daily_limit` | Sets the most hearings that a day may hold, or removes the limit if it's `none`, and reads it. A new Court has none. |
+| `fix(hearing)`, `release(hearing)`, `is_fixed(hearing)` | Fixes a hearing to its date, lets it move again, and reads whether it's fixed. A new hearing isn't. |
 | `next_date(hearing, start, today)` | Returns the earliest date, on or after `start`, that passes all the checks on a clerk's date, or none. |
 | `preview(hearing, new_date, today)` | Returns the moves that an adjournment would make. |
 | `adjourn(hearing, new_date, today)` | Makes the moves and sends the notices. |
 | `resend(today)` | Sends the notices that are still owed, and returns those that remain. |
 
-`adjourn` fails with a `Refusal` if the new date isn't later than the old one, isn't a court day, leaves too little notice, is one that a party can't attend (`:cannot_attend`) or has no room (`:no_room`), or if a dependent hearing has no usable day left (`:no_court_day`). It gives the first of those that applies. Gaps and notice are counted in calendar days, with one notice period for the whole court, and a dependent hearing only moves once the slack in its gap is used up. A hearing whose date has passed can still be adjourned, with its dependents, since the package isn't told which were held. `today` has to be the day on which the notifiers send, so one that might run past midnight should fail if the date is no longer `notice.issued_on`.
+`adjourn` fails with a `Refusal` if the hearing is fixed (`:fixed`), if the new date isn't later than the old one, isn't a court day, leaves too little notice, is one that a party can't attend (`:cannot_attend`) or has no room (`:no_room`), or if a dependent hearing can't move as it would have to, since it's fixed (`:fixed`) or has no usable day left (`:no_court_day`). It gives the first of those that applies, or either of the last two. Gaps and notice are counted in calendar days, with one notice period for the whole court, and a dependent hearing only moves once the slack in its gap is used up. A hearing whose date has passed can still be adjourned, with its dependents, so fix one once it has been held. `today` has to be the day on which the notifiers send, so one that might run past midnight should fail if the date is no longer `notice.issued_on`.
 
 `join` refuses an unknown id, a date that's later than the hearing's (`:after_hearing`), and a date other than the last that a party who has joined already was given (`:not_as_given`).
 
@@ -67,7 +68,16 @@ A hearing whose gap is broken goes to the first court day that keeps its gaps, t
 
 Every hearing on a day counts toward the limit, and one that leaves frees its place, even within the same adjournment. Earlier days are filled first. The adjourned hearing goes first, and then it's the earlier old date, the title that sorts first and the one recorded first, but none goes ahead of a hearing that it follows. NOTES.md has the rule for other gaps of 0, which can leave a place unused.
 
-`next_date` refuses an unknown hearing. It only checks the clerk's date, so `preview` that date to see whether the dependent hearings have days too.
+`next_date` refuses an unknown hearing. It only checks the clerk's date, so `preview` that date to see whether the dependent hearings can move too.
+
+## Fixed hearings
+Call `fix` when a hearing has been held, or the judge has made it a fixture. Its date then can't change until you call `release`, after which it's as if it had never been fixed. Any hearing can be fixed, whatever its date, and one release is enough however often it was fixed. Neither call moves or sends anything. They and `is_fixed` refuse an unknown hearing.
+
+`adjourn` and `preview` fail with `:fixed(hearing, title)`, which names the fixed hearing, in two cases:
+- **The clerk picked a fixed hearing,** or one that moves together with a fixed one. That's refused before any check on the date, and `next_date` returns none.
+- **The adjournment would break the gap before a fixed hearing,** directly or through the hearings in between. Nothing moves, so the clerk has to choose a date that fits in the slack, or have that hearing released. `next_date` doesn't look ahead to this.
+
+A fixed hearing always holds its place under the daily limit. You can link it and join parties to it, and `mark_days` returns it like any other. A notice that's owed for it stays owed, and `resend` sends it. If that notice has become too late, release the hearing before the clerk adjourns it again. The example under Restarts fixes a hearing and saves that.
 
 ## Notifiers
 A notifier is a closure that's given a `Notice`. It may use files, the network or your own ports. If it can't send the notice, it fails with `Undelivered { reason }`. The hearings stay moved, the other parties are still told, and `adjourn` returns `:some_unsent`. A notifier that panics is treated the same way, and the panic is logged. But a panic while it edits a shared value still ends the program, as it does anywhere in Stet. Notifiers run one at a time, so give each of their waits a time limit.
@@ -265,11 +275,11 @@ fn main() {
 
 ## What's proved
 Dates:
-- A hearing that moves lands on a sitting day that isn't a holiday, and that all its parties can attend. That's later than its old date, and at least the notice days after `today`. The adjourned hearing lands on the clerk's date. No call but `adjourn` moves a hearing.
+- A hearing that moves lands on a sitting day that isn't a holiday, and that all its parties can attend. That's later than its old date, and at least the notice days after `today`. The adjourned hearing lands on the clerk's date. No call but `adjourn` moves a hearing, and none moves a hearing that's fixed.
 - Every linked hearing follows its predecessor by at least the gap, at all times. No link is dropped or shortened, and `link` accepts any two different hearings whose dates keep the gap.
 - With no limit, an adjournment is only refused if no dates could keep those rules, and no hearing is put off for longer than they force.
 - With a limit, the steps that choose the dates aren't proved. Their answer is checked on every call, before anything moves: it has to keep the first two rules above, and no day that a hearing moves to may then hold more than the limit. The check is proved, and an answer that failed it would panic.
-- A refusal changes nothing and sends nothing, and gives the first check that the clerk's date fails. A party that it names is marked on that day, and is a party to the hearing or to one that moves together with it. Whether a day has room is only tested.
+- A refusal changes nothing and sends nothing, and unless the hearing is fixed or moves together with one that is, it gives the first check that the clerk's date fails. A party that it names is marked on that day, and is a party to the hearing or to one that moves together with it. Whether a day has room is only tested.
 - `next_date` returns the earliest date from its start that passes the same checks, or none if none does, and only refuses an unknown hearing.
 - `adjourn` returns the same moves as `preview`, or the same refusal. The moves list each hearing whose date changed and no other, once, with its true dates, in order of the new ones.
 - Working out the moves always comes to an end.
@@ -278,6 +288,11 @@ Marked days:
 - `mark_days` and `clear_days` change just the days of their span, for that party alone. They refuse an unknown party and then a span that ends before it starts, and nothing else. A refusal changes nothing.
 - `mark_days` returns that party's hearings within the span and no others, soonest first. `marked_days` returns just the days that are marked, in order.
 - No other call changes a mark, and none but `set_daily_limit` changes the limit.
+
+Fixed hearings:
+- A hearing's date never changes while it's fixed. With a limit, that's part of the check on every call.
+- `fix` and `release` change whether that one hearing is fixed, and no date, link, mark or notice. No other call fixes or releases one, and a new hearing isn't fixed. They and `is_fixed` refuse an unknown hearing, and nothing else.
+- A hearing that's fixed, or moves together with one that is, is refused as `:fixed` whatever the date, and has no next date. If it's fixed itself, it's the one that's named. A `:fixed` refusal always names a hearing that's fixed, with its title.
 
 Notices:
 - When `adjourn` returns, each party to each hearing that moved has had exactly one notice of its new date, or is in `unsent` because their notifier failed. Nobody else has had one.
@@ -303,16 +318,17 @@ tests/model.tests compares a Court with a slow model, over generated calendars a
 - A notice goes through its own party's latest notifier, once, and counts as delivered unless that fails or panics.
 - Notices go out in order of their new dates, and a notifier that fails isn't tried again for that notice in the same call.
 - `unsent` lists nothing twice and nothing that was delivered, and a notice that's too late has the right names.
-- With a limit, a clerk's date is refused just when it has no room, places are given out in the order above, and an adjournment is only refused for a dependent hearing if that leaves it no day.
+- With a limit, a clerk's date is refused just when it has no room, places are given out in the order above, and an adjournment is only refused for a dependent hearing if that leaves it no day, or breaks its gap while it's fixed.
 - With a limit, a hearing whose gaps still hold stays. If there are no gaps of 0, one that moves only passes over an otherwise usable day if that day ends up full.
-- A Court that's rebuilt at any step, with its marked days and limit, and with the same ids or others, goes on to make the same moves and send the same notices.
+- A dependent hearing that's named as `:fixed` is one whose gap would be broken. Fixing hearings makes no difference to an adjournment that would have succeeded without moving them.
+- A Court that's rebuilt at any step, with its marked days, limit and fixed hearings, and with the same ids or others, goes on to make the same moves and send the same notices.
 - `link` gives the right reason for a refusal, and `:no_court_day` names a hearing that has none.
 
 demo/restart.tests runs the restart example with crashes, disk faults and a power loss. No notice is lost, and a crash repeats only the one that was being sent. slow/importer.sh runs this page's examples in a program that adds the package.
 
 Examples test which of two hearings with the same title and date goes first, that each `Weekday` is the day that it names, the refusals for unknown ids, a caller that's canceled while a notifier waits, and the wording of messages. test/large.stet times large cascades, and moving 100,000 hearings takes about 0.1 s, as does rebuilding a Court that owes 100,000 notices and sending them. In a development build, `idmap`'s checks make filling a Court take quadratic time, about 2 s for 16,000 hearings.
 
-test/crowded.stet times cascades under a limit. Spreading 10,000 hearings at ten a day takes about 0.01 s, and 100,000 about 0.2 s. A day that has room left is offered to every hearing that's waiting, so if most of them can't take it, the time grows with the square of their number. With a party who's away every Friday, or with pairs that can't use a day's last place, 10,000 take about 0.3 s and 100,000 about 25 s. With a limit, each call also looks at the date of every hearing in the Court.
+test/crowded.stet times cascades under a limit. Spreading 10,000 hearings at ten a day takes about 0.01 s, and 100,000 about 0.2 s, or a little longer with a fixed hearing after each. A day that has room left is offered to every hearing that's waiting, so if most of them can't take it, the time grows with the square of their number. With a party who's away every Friday, or with pairs that can't use a day's last place, 10,000 take about 0.3 s and 100,000 about 25 s. With a limit, each call also looks at the date of every hearing in the Court.
 
 ## What's checked at run time
 A gap or a notice period that's negative, or a limit below 1, panics where you pass it in. Test a limit from outside first, as in `DailyLimit.of(number) else fail TooSmall {}`.
