@@ -274,13 +274,16 @@ fn main() {
     Trial can't be adjourned: Sentencing is fixed to its date, and can't be moved
 
 ## What's proved
+Less is proved when there's a daily limit. See "Under a daily limit", at the end of this section.
+
 Dates:
-- A hearing that moves lands on a sitting day that isn't a holiday, and that all its parties can attend. That's later than its old date, and at least the notice days after `today`. The adjourned hearing lands on the clerk's date. No call but `adjourn` moves a hearing, and none moves a hearing that's fixed.
+- A hearing that moves lands on a sitting day that isn't a holiday, and that all its parties can attend. Its new date is later than its old one, and at least the notice days after `today`.
+- The adjourned hearing lands on the clerk's date. No call but `adjourn` moves a hearing.
 - Every linked hearing follows its predecessor by at least the gap, at all times. No link is dropped or shortened, and `link` accepts any two different hearings whose dates keep the gap.
-- With no limit, an adjournment is only refused if no dates could keep those rules, and no hearing is put off for longer than they force.
-- With a limit, the steps that choose the dates aren't proved. Their answer is checked on every call, before anything moves: it has to keep the first two rules above, and no day that a hearing moves to may then hold more than the limit. The check is proved, and an answer that failed it would panic.
-- A refusal changes nothing and sends nothing, and unless the hearing is fixed or moves together with one that is, it gives the first check that the clerk's date fails. A party that it names is marked on that day, and is a party to the hearing or to one that moves together with it. Whether a day has room is only tested.
-- `next_date` returns the earliest date from its start that passes the same checks, or none if none does, and only refuses an unknown hearing.
+- With no limit, an adjournment is only refused if no dates could keep those rules without moving a fixed hearing. No hearing is put off for longer than the rules force.
+- A refused adjournment changes nothing and sends nothing. A clerk's date that fails a check is refused, with the first one that it fails.
+- A party who's named as `:cannot_attend` is marked on that day, and is a party to the hearing or to one that moves together with it.
+- `next_date` returns the earliest date from its start that passes the checks on a clerk's date, or none if none does. It only refuses an unknown hearing.
 - `adjourn` returns the same moves as `preview`, or the same refusal. The moves list each hearing whose date changed and no other, once, with its true dates, in order of the new ones.
 - Working out the moves always comes to an end.
 
@@ -290,9 +293,9 @@ Marked days:
 - No other call changes a mark, and none but `set_daily_limit` changes the limit.
 
 Fixed hearings:
-- A hearing's date never changes while it's fixed. With a limit, that's part of the check on every call.
+- A hearing's date never changes while it's fixed.
 - `fix` and `release` change whether that one hearing is fixed, and no date, link, mark or notice. No other call fixes or releases one, and a new hearing isn't fixed. They and `is_fixed` refuse an unknown hearing, and nothing else.
-- A hearing that's fixed, or moves together with one that is, is refused as `:fixed` whatever the date, and has no next date. If it's fixed itself, it's the one that's named. A `:fixed` refusal always names a hearing that's fixed, with its title.
+- A hearing that's fixed, or moves together with one that is, is refused as `:fixed` before any check on the date, and has no next date. If it's fixed itself, it's the one that's named. A `:fixed` refusal always names a hearing that's fixed, with its title.
 
 Notices:
 - When `adjourn` returns, each party to each hearing that moved has had exactly one notice of its new date, or is in `unsent` because their notifier failed. Nobody else has had one.
@@ -304,12 +307,18 @@ Notices:
 Joining and restarts:
 - A party who joins a hearing is taken to know the date that they joined with, or else its present date. Joining again changes nothing, and nobody else's notices change.
 - `join` refuses an unknown party, an unknown hearing, a date after the hearing's and a date that differs from the one that the party already has, in that order, and nothing else. A refusal changes nothing.
-- If a rebuilt Court has a hearing as it was, a party's `known_date` from the old Court is never refused when they first join it, and leaves them with the same last date, so they're owed the same notice or none (proved.stet). Rebuilding a whole Court is only tested.
+- A party's `known_date` carries over a restart (proved.stet). If the rebuilt Court has the hearing as it was, their first join with that date is never refused, and leaves them owed just what they were before. Rebuilding a whole Court is only tested.
 
 Every id that the package stores finds its hearing or party. No party is dropped or renamed, and `set_notifier` only refuses an unknown one.
 
+Under a daily limit:
+- The steps that choose the dates aren't proved. Their answer is checked on every call, before anything moves, and one that failed would panic. The check is proved.
+- It checks the rules above on where a hearing lands, on gaps and on fixed hearings, and that no day that a hearing moves to then holds more than the limit.
+- The rest is only tested: that a hearing only moves if it has to, which day it gets, and whether a day has room. So it isn't proved that a refusal for want of room, or for a dependent hearing, is needed, or that `next_date` judges room rightly.
+
 ## Where the proofs stop
-- They count a notice as delivered if `deliver`, in recipient.stet, returns without failing. What that function does is only tested. They say nothing of what a notifier really does, or whether it ever returns.
+- They count a notice as delivered if its notifier returns without failing. So a party can still get a notice twice, if a notifier fails after its message has gone out.
+- They say nothing of what a notifier really does, or whether it ever returns. The step that calls the party's own notifier (`deliver`, in recipient.stet) is only tested.
 - They take `today` and the date that a party joins with on trust, and can't tell if an id came from another Court.
 - They rely on Stet's own claims about dates, lists, `idmap` and `graph`.
 
