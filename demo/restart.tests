@@ -1,13 +1,15 @@
-import sim
-import system { FakeDisk, FakeLog, FakeStdout }
+import ./output { FakeOutput }
 
-with Console = FakeStdout.new(), Log = FakeLog.new()
+import sim
+import system { FakeDisk, FakeLog }
+
+with Stdout, Console = FakeOutput.new(), Log = FakeLog.new()
 with Fs, Disk, FileInfo, FileControl = FakeDisk.new()
 
 const readme: Str = embed "../README.md"
 const source: Str = embed "restart.stet"
 
-fn printed() -> List<Text> { Console.out.utf8_lossy().lines().map(line => "{line}") }
+fn printed() -> List<Text> { Console.lines() }
 
 const all_letters: List<Text> = [
   "To Crown: Trial has moved from 2027-03-08 to 2027-03-22",
@@ -49,11 +51,15 @@ fn start_and_adjourn() {
   }) catch _ {}
 }
 
+fn restart_on(day: Int) {
+  adjournment.session(() => { _ = Listing.start(today: march(day)) })
+}
+
 test "whatever fails in an adjournment, everyone is told of it if it was saved, and nobody if not" {
   save(first_records())
   simulate(() => sim.with_crashes(start_and_adjourn))
   Disk.restart(Sim.below(9))
-  adjournment.session(() => { _ = Listing.start(today: march(2)) })
+  restart_on(2)
 
   is_saved = load().dates != first_records().dates
   expect Set.of(letters()) == if is_saved { Set.of(all_letters) } else { Set() }
@@ -78,6 +84,20 @@ test "a crash repeats only the notice that was being sent" {
   }
 
   expect firsts == all_letters
+}
+
+test "a notice that couldn't be written stays owed" {
+  save(first_records())
+  Console.room = 0
+  start_and_adjourn()
+  expect load().dates == Map.of_pairs([("Trial", march(22)), ("Sentencing", march(29))])
+  expect load().known_dates == first_records().known_dates
+
+  Console.room = none
+  for day in [2, 3] {
+    restart_on(day)
+    expect printed() == all_letters
+  }
 }
 
 test "records that name a hearing with no date are refused" {
