@@ -1,8 +1,10 @@
+import ./output { FakeOutput }
+
 import system { FakeLog, FakeStdout }
 
 test "the demo refuses short notice, skips Easter and reaches everyone in the end" {
   var stdout = FakeStdout.new()
-  code = with Console = edit stdout, Log = FakeLog.new() { main() }
+  code = with Stdout, Console = edit stdout, Log = FakeLog.new() { main() }
   expect code == 0
   expect stdout.out.utf8_lossy().lines() == [
     "The clerk adjourns the verdict to 2027-03-12.",
@@ -17,4 +19,15 @@ test "the demo refuses short notice, skips Easter and reaches everyone in the en
     "Letter to Probation, 1 Court Square: Sentencing has moved from 2027-03-08 to 2027-03-30",
     "0 notices are still owed.",
   ]
+}
+
+test "a letter only counts as sent if it could be written" with Stdout, Console = FakeOutput.new() {
+  Console.room = each<Size?>(0, 20, none)
+  adjournment.session(() => {
+    var court = Court.new(Calendar.new([:friday], holidays: []), notice_days: 14)
+    verdict = court.add_hearing("Verdict", day("2027-03-01"))
+    court.join(court.add_party("Ann Hale", notice => send_letter("4 Mill Lane", notice)), verdict)
+    outcome = court.adjourn(verdict, day("2027-03-19"), today: day("2027-03-01"))
+    expect (outcome is :all_sent(_)) == (Console.lines().size == 1)
+  })
 }

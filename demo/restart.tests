@@ -100,6 +100,29 @@ test "a notice that couldn't be written stays owed" {
   }
 }
 
+// The letters that the records say have gone out.
+fn recorded_letters() -> List<Text> {
+  first_dates = first_records().known_dates
+  load().known_dates.filter_map(((title, name), date) => {
+    first = first_dates[(title, name)]
+    if date == first { none } else { "To {name}: {title} has moved from {first} to {date}" }
+  })
+}
+
+test "wherever the output fills up, just the parties whose letters went out are recorded as told" {
+  is_at_a_restart = each(false, true)
+  room = each(0..=all_letters.sum(letter => letter.size + 1))
+  save(first_records())
+  if is_at_a_restart {
+    Console.room = 0
+    start_and_adjourn()
+  }
+
+  Console.room = room
+  if is_at_a_restart { restart_on(2) } else { start_and_adjourn() }
+  expect recorded_letters() == letters()
+}
+
 test "records that name a hearing with no date are refused" {
   var records = first_records()
   _ = records.dates.swap_remove("Sentencing")
