@@ -15,6 +15,7 @@
 8. A restart loses no notice and repeats none. A Court that's rebuilt from the same calendar, notice period, hearings, links, parties, last given dates, marked days, limit and fixed hearings makes the same moves and owes the same notices as the one before it. The order of recording matters only between hearings with the same title and date.
 9. No hearing is moved to a day that one of its parties can't attend, or that then holds more than the limit.
 10. A hearing's date never changes while it's fixed.
+11. The restart example never records a party as told of a notice that didn't go out.
 
 ## Other rules
 - When a notifier fails, the hearings stay moved and the notice stays owed. It can be sent again while there's time. After that it's held back, and the clerk has to adjourn that hearing again, after releasing it if it's fixed.

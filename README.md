@@ -5,10 +5,17 @@ A Stet package for court listing systems. When a hearing is adjourned, it moves 
 Add it to a program with `stet add DIR court/adjournment`, where DIR is this folder. Then write `may use tasks` below its entry in your package.stet, since it runs each notifier in a task of its own.
 
 ```stet
-import court/adjournment { Calendar, Court }
+import court/adjournment { Calendar, Court, Notice, Undelivered }
+import io
 import time { Date }
 
 fn march(day: Int) -> Date { Date.of(2027, 3, day) else panic("March has that day") }
+
+fn write_to_counsel(notice: Notice) {
+  io.write_stdout("Dear counsel: {notice}\n") catch problem {
+    fail Undelivered { reason: "it couldn't be written: {problem}" }
+  }
+}
 
 fn main() {
   // A Court holds notifiers, so it's made and used inside a session.
@@ -20,7 +27,7 @@ fn main() {
     sentencing = court.add_hearing("Sentencing", march(8))
     court.link(verdict, sentencing, gap: 7)
 
-    defence = court.add_party("Defence", notice => Console.print("Dear counsel: {notice}"))
+    defence = court.add_party("Defence", write_to_counsel)
     court.join(defence, verdict)
     court.join(defence, sentencing)
 
@@ -82,6 +89,8 @@ A fixed hearing always holds its place under the daily limit. You can link it an
 ## Notifiers
 A notifier is a closure that's given a `Notice`. It may use files, the network or your own ports. If it can't send the notice, it fails with `Undelivered { reason }`. The hearings stay moved, the other parties are still told, and `adjourn` returns `:some_unsent`. A notifier that panics is treated the same way, and the panic is logged. But a panic while it edits a shared value still ends the program, as it does anywhere in Stet. Notifiers run one at a time, so give each of their waits a time limit.
 
+A notifier that returns is taken to have sent its notice, so send it by a call that reports a failure, and leave none of it in a buffer. `Console.print` does neither, which is why the examples use `io.write_stdout`.
+
 Call `resend` to try those again. Once a notice would leave less than the statutory days, it's reported as `:too_late` and isn't sent, and the clerk has to adjourn that hearing again. If a notifier fails after its message has gone out, `resend` repeats it, so one that can't be sure should drop repeats of the same party, hearing and new date.
 
 ## Restarts
@@ -123,7 +132,12 @@ fn save(records: Records) { io.save("listing.json", json.encode(records)) }
 // Sends first and saves second, so a crash in between can't lose the notice.
 fn notify(notice: Notice, unreachable: Str) {
   if notice.party_name == unreachable { fail Undelivered { reason: "their mail is down" } }
-  Console.print("To {notice.party_name}: {notice}")
+
+  // Console.print wouldn't do, since it returns even if the line is never written.
+  io.write_stdout("To {notice.party_name}: {notice}\n") catch problem {
+    fail Undelivered { reason: "it couldn't be written: {problem}" }
+  }
+
   {
     var records = load()
     records.known_dates[(notice.title, notice.party_name)] = notice.new_date
@@ -333,7 +347,7 @@ tests/model.tests compares a Court with a slow model, over generated calendars a
 - A Court that's rebuilt at any step, with its marked days, limit and fixed hearings, and with the same ids or others, goes on to make the same moves and send the same notices.
 - `link` gives the right reason for a refusal, and `:no_court_day` names a hearing that has none.
 
-demo/restart.tests runs the restart example with crashes, disk faults and a power loss. No notice is lost, and a crash repeats only the one that was being sent. slow/importer.sh runs this page's examples in a program that adds the package.
+demo/restart.tests runs the restart example with crashes, disk faults and a power loss. No notice is lost, and a crash repeats only the one that was being sent. Wherever its output fills up, just the parties whose letters were written whole are recorded as told. test/restart.sh runs it as a real process. slow/importer.sh runs this page's examples in a program that adds the package.
 
 Examples test which of two hearings with the same title and date goes first, that each `Weekday` is the day that it names, the refusals for unknown ids, a caller that's canceled while a notifier waits, and the wording of messages. test/large.stet times large cascades, and moving 100,000 hearings takes about 0.1 s, as does rebuilding a Court that owes 100,000 notices and sending them. In a development build, `idmap`'s checks make filling a Court take quadratic time, about 2 s for 16,000 hearings.
 

@@ -1,11 +1,14 @@
 // A small listing system. A verdict is adjourned over Easter while the mail server is down.
 import adjournment { Calendar, Court, Notice, Undelivered }
+import io
 import time { Date }
 
 fn day(text: Str) -> Date { Date.parse(text) else panic("the demo's dates are valid") }
 
 fn send_letter(address: Str, notice: Notice) {
-  Console.print("Letter to {notice.party_name}, {address}: {notice}")
+  io.write_stdout("Letter to {notice.party_name}, {address}: {notice}\n") catch problem {
+    fail Undelivered { reason: "it couldn't be written: {problem}" }
+  }
 }
 
 fn send_email(address: Str, _notice: Notice) {

@@ -21,7 +21,12 @@ fn save(records: Records) { io.save("listing.json", json.encode(records)) }
 // Sends first and saves second, so a crash in between can't lose the notice.
 fn notify(notice: Notice, unreachable: Str) {
   if notice.party_name == unreachable { fail Undelivered { reason: "their mail is down" } }
-  Console.print("To {notice.party_name}: {notice}")
+
+  // Console.print wouldn't do, since it returns even if the line is never written.
+  io.write_stdout("To {notice.party_name}: {notice}\n") catch problem {
+    fail Undelivered { reason: "it couldn't be written: {problem}" }
+  }
+
   {
     var records = load()
     records.known_dates[(notice.title, notice.party_name)] = notice.new_date
