@@ -181,3 +181,47 @@ test "records from before there were marked days, a limit or fixed hearings stil
   )
   expect load() == first_records()
 }
+
+const in_use = "the records are in use by another listing"
+const april_5 = Date { year: 2027, month: 4, day: 5 }
+
+// Starts a listing and ends it. Returns why it was refused, or none if it wasn't.
+fn refusal_at_start(day: Int) -> Text? {
+  restart_on(day) catch problem { return "{problem}" }
+  none
+}
+
+test "a second listing is refused until the first has ended, and saves and sends nothing" {
+  save(first_records())
+  adjournment.session(() => {
+    var first = Listing.start(today: march(1))
+    expect refusal_at_start(1) == in_use
+
+    first.adjourn("Trial", march(29), today: march(1))
+    first.court.fix(first.id_of("Trial"))
+    first.save_fixed()
+    saved = load()
+    expect saved.dates == Map.of_pairs([("Trial", march(29)), ("Sentencing", april_5)])
+    expect refusal_at_start(1) == in_use
+    expect load() == saved and printed().size == 3
+  })
+
+  adjournment.session(() => {
+    var next = Listing.start(today: march(1))
+    expect next.adjourn("Trial", march(30), today: march(1)) fails Refusal(:fixed(_, "Trial"))
+  })
+
+  expect printed().size == 3
+}
+
+test "a listing whose program was killed keeps nobody out" {
+  save(first_records())
+  adjournment.session(() => {
+    var killed = Listing.start(today: march(1), unreachable: "Defence")
+    killed.adjourn("Trial", march(22), today: march(1))
+    Disk.kill_process()
+    expect refusal_at_start(2) is none
+  })
+
+  expect letters().sorted() == all_letters
+}
