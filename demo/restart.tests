@@ -2,6 +2,7 @@ import ./output { FakeOutput }
 
 import sim
 import system { FakeDisk, FakeLog }
+import tasks
 
 with Stdout, Console = FakeOutput.new(), Log = FakeLog.new()
 with Fs, Disk, FileInfo, FileControl = FakeDisk.new()
@@ -224,4 +225,72 @@ test "a listing whose program was killed keeps nobody out" {
   })
 
   expect letters().sorted() == all_letters
+}
+
+type Clerk = ann | bo | cy
+type Weeks = Int where 0 <= it <= 3
+
+type Step =
+  | start(Clerk, can_reach_defence: Bool)
+  | adjourn(Clerk, Weeks)
+  | fix(Clerk)
+  | end(Clerk)
+  | run_main
+
+test "whatever the clerks do, a start is refused just while another has the records" (
+  steps: List<Step>,
+) {
+  save(first_records())
+  adjournment.session(() => {
+    var listings = Map<Clerk, Listing>()
+    for step in steps {
+      (saved, sent, is_in_use) = (load(), letters(), not listings.is_empty())
+      match step {
+        :start(clerk, can_reach_defence) => {
+          unreachable = if can_reach_defence { "Nobody" } else { "Defence" }
+          listings[clerk] = Listing.start(today: march(1), unreachable) catch problem {
+            expect is_in_use and "{problem}" == in_use and load() == saved and letters() == sent
+            continue
+          }
+
+          expect not is_in_use
+        }
+        :adjourn(clerk, weeks) => if edit listings.get(clerk) is some(listing) {
+          date = march(22).plus_days(7 * weeks) else panic("the date is in range")
+          listing.adjourn("Trial", date, today: march(1)) catch Refusal(_) {}
+        }
+        :fix(clerk) => if edit listings.get(clerk) is some(listing) {
+          listing.court.fix(listing.id_of("Trial"))
+          listing.save_fixed()
+        }
+        :end(clerk) => _ = listings.swap_remove(clerk)
+        :run_main => {
+          expect (main() != 0) == is_in_use
+          if is_in_use { expect load() == saved and letters() == sent }
+        }
+      }
+    }
+  })
+}
+
+test "of the clerks who start at once, those who get in don't undo each other's work" {
+  save(first_records())
+  days = [22, 29, 23]
+  is_adjourned = simulate(only: [], () => tasks.map(days, day => {
+    adjournment.session(() => {
+      var listing = Listing.start(today: march(1))
+      listing.adjourn("Trial", march(day), today: march(1))
+      listing.court.fix(listing.id_of("Trial"))
+      listing.save_fixed()
+    }) catch problem {
+      expect "{problem}" == in_use or problem is Refusal(:fixed(_, "Trial"))
+      return false
+    }
+
+    true
+  }))
+
+  expect is_adjourned.count(it => it) == 1
+  expect is_adjourned.find(true) is some(at) and load().dates["Trial"] == march(days[at])
+  expect letters().size == 3 and recorded_letters().sorted() == letters().sorted()
 }
