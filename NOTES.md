@@ -16,6 +16,7 @@
 9. No hearing is moved to a day that one of its parties can't attend, or that then holds more than the limit.
 10. A hearing's date never changes while it's fixed.
 11. The restart example never records a party as told of a notice that didn't go out.
+12. No listing in the restart example saves or sends anything while another has the records. One that has ended or crashed keeps nobody out.
 
 ## Other rules
 - When a notifier fails, the hearings stay moved and the notice stays owed. It can be sent again while there's time. After that it's held back, and the clerk has to adjourn that hearing again, after releasing it if it's fixed.

@@ -96,17 +96,19 @@ Call `resend` to try those again. Once a notice would leave less than the statut
 ## Restarts
 A Court is only kept in memory, for one session, and the package stores nothing. Keep the calendar, the notice period, the daily limit, the hearings, which of them are fixed, the links and the parties in your own records, with each party's marked days and the last date that they were given for each of their hearings. Use an id only with the Court that made it, since in another it may name a different hearing or party. So keep your own references, and take fresh ids when you rebuild. The order in which you record the hearings only matters between those with the same title and date, since under a limit the one recorded first gets the earlier place.
 
+**Only one Court may use the records at a time.** A Court doesn't see what another saves, so two would undo each other's moves, even of a fixed hearing, and tell a party different dates. Lock the records before you read them, and hold the lock for as long as you keep the Court. Use a lock that ends with its program, so that a crash keeps nobody out.
+
 Save `marked_days` after you mark or clear, `daily_limit` after you change it, and `is_fixed` after you fix or release. A rebuilt Court has nothing fixed until you fix it again. If one of those writes fails, rebuild from the records.
 
 To lose no notice, even in a crash partway through an adjournment:
 1. **When a party joins a hearing,** save their `known_date` with the join, even if nothing is owed. If they rejoined a rebuilt Court with no date, they'd be taken to know of every move.
 2. **Before `adjourn`,** save the new dates that `preview` returns, all in one write, and change nothing in between. If you saved them afterward, a crash could leave a party told of a move that your records don't have. If that write fails, don't adjourn, and rebuild from the records, since it may still have been saved.
 3. **After a notice has gone out,** and never before, save its `new_date` as that party's last date. The notifier is the best place. You can instead save each `known_date` when `adjourn` or `resend` returns, but then a crash repeats all that the call had sent.
-4. **At each start,** rebuild the Court with its marked days, limit and fixed hearings, join each party with their saved date, and call `resend`. It reports any notice that has become too late.
+4. **At each start,** lock the records, rebuild the Court with its marked days, limit and fixed hearings, join each party with their saved date, and call `resend`. It reports any notice that has become too late.
 
 A crash between sending a notice and saving that date repeats that one notice, since nothing says that it went. To rule that out too, do both in one transaction, or have whatever sends it drop repeats of the same party, hearing and new date.
 
-This is demo/restart.stet, which writes listing.json in the folder where it's run.
+This is demo/restart.stet, which writes listing.json in the folder where it's run. A `Listing` locks that folder until it's dropped, and meanwhile another's start fails with `RecordsInUse`, in the same program or another. So drop a listing before you rebuild it, and run every listing in the records' own folder, not in one with a link to them. If several machines share that folder, lock a separate file in it instead, since a folder's lock may only reach one machine.
 
 ```stet
 import court/adjournment {
@@ -129,6 +131,18 @@ data Records is Json {
 fn load() -> Records { json.decode<Records>(io.read("listing.json")) }
 fn save(records: Records) { io.save("listing.json", json.encode(records)) }
 
+data RecordsInUse {}
+
+RecordsInUse is Shown {
+  fn text(self) -> LogLine { "the records are in use by another listing" }
+}
+
+// Keeps everyone else out until the lock is dropped or its program ends, even in a crash. It's on
+// the folder, since each save replaces the file.
+fn lock_records() -> io.Lock {
+  io.lock("./", wait: 0s) catch io.Error { reason: :busy, .. } { fail RecordsInUse {} }
+}
+
 // Sends first and saves second, so a crash in between can't lose the notice.
 fn notify(notice: Notice, unreachable: Str) {
   if notice.party_name == unreachable { fail Undelivered { reason: "their mail is down" } }
@@ -147,7 +161,9 @@ fn notify(notice: Notice, unreachable: Str) {
   }
 }
 
+// The Court's notifiers send and save too, so it mustn't be kept without the lock.
 type Listing {
+  lock: io.Lock,
   court: Court,
   hearings: Map<Text, HearingId> = Map(),
   parties: Map<Text, PartyId> = Map(),
@@ -169,9 +185,10 @@ fn Listing.find_or_add_party(edit self, name: Str, unreachable: Str = "") -> Par
 
 // Rebuilds the Court from the records, and sends what's still owed.
 fn Listing.start(today: Date, unreachable: Str = "") -> Listing {
+  lock = lock_records()
   records = load()
   calendar = Calendar.new([:monday, :tuesday, :wednesday, :thursday, :friday], holidays: [])
-  var listing = Listing { court: Court.new(calendar, notice_days: 14) }
+  var listing = Listing { lock, court: Court.new(calendar, notice_days: 14) }
   for title, date in records.dates {
     listing.hearings[title] = listing.court.add_hearing(title, date)
   }
@@ -239,8 +256,13 @@ fn first_records() -> Records {
   }
 }
 
-fn main() {
+fn reset_records() {
+  _lock = lock_records()
   save(first_records())
+}
+
+fn main() {
+  reset_records()
   adjournment.session(() => {
     var listing = Listing.start(today: march(1), unreachable: "Defence")
     listing.adjourn("Trial", march(22), today: march(1))
@@ -253,7 +275,7 @@ fn main() {
 
   for day in [2, 3] {
     Console.print("The system restarts on {march(day)}.")
-    adjournment.session(() => { _ = Listing.start(today: march(day)) })
+    adjournment.session(() => { _listing = Listing.start(today: march(day)) })
   }
 
   Console.print("After one more restart, Trial is adjourned by a day.")
@@ -347,7 +369,7 @@ tests/model.tests compares a Court with a slow model, over generated calendars a
 - A Court that's rebuilt at any step, with its marked days, limit and fixed hearings, and with the same ids or others, goes on to make the same moves and send the same notices.
 - `link` gives the right reason for a refusal, and `:no_court_day` names a hearing that has none.
 
-demo/restart.tests runs the restart example with crashes, disk faults and a power loss. No notice is lost, and a crash repeats only the one that was being sent. Wherever its output fills up, just the parties whose letters were written whole are recorded as told. test/restart.sh runs it as a real process. slow/importer.sh runs this page's examples in a program that adds the package.
+demo/restart.tests runs the restart example with crashes, disk faults and a power loss. No notice is lost, and a crash repeats only the one that was being sent. Wherever its output fills up, just the parties whose letters were written whole are recorded as told. Over generated series of starts and endings, a listing is refused just while another has the records, and then saves and sends nothing. Of several that start at once, none undoes another's work. test/restart.sh runs it as a real process: on a full device, beside another, and after one is killed. slow/importer.sh runs this page's examples in a program that adds the package.
 
 Examples test which of two hearings with the same title and date goes first, that each `Weekday` is the day that it names, the refusals for unknown ids, a caller that's canceled while a notifier waits, and the wording of messages. test/large.stet times large cascades, and moving 100,000 hearings takes about 0.1 s, as does rebuilding a Court that owes 100,000 notices and sending them. In a development build, `idmap`'s checks make filling a Court take quadratic time, about 2 s for 16,000 hearings.
 

@@ -18,6 +18,18 @@ data Records is Json {
 fn load() -> Records { json.decode<Records>(io.read("listing.json")) }
 fn save(records: Records) { io.save("listing.json", json.encode(records)) }
 
+data RecordsInUse {}
+
+RecordsInUse is Shown {
+  fn text(self) -> LogLine { "the records are in use by another listing" }
+}
+
+// Keeps everyone else out until the lock is dropped or its program ends, even in a crash. It's on
+// the folder, since each save replaces the file.
+fn lock_records() -> io.Lock {
+  io.lock("./", wait: 0s) catch io.Error { reason: :busy, .. } { fail RecordsInUse {} }
+}
+
 // Sends first and saves second, so a crash in between can't lose the notice.
 fn notify(notice: Notice, unreachable: Str) {
   if notice.party_name == unreachable { fail Undelivered { reason: "their mail is down" } }
@@ -36,7 +48,9 @@ fn notify(notice: Notice, unreachable: Str) {
   }
 }
 
+// The Court's notifiers send and save too, so it mustn't be kept without the lock.
 type Listing {
+  lock: io.Lock,
   court: Court,
   hearings: Map<Text, HearingId> = Map(),
   parties: Map<Text, PartyId> = Map(),
@@ -58,9 +72,10 @@ fn Listing.find_or_add_party(edit self, name: Str, unreachable: Str = "") -> Par
 
 // Rebuilds the Court from the records, and sends what's still owed.
 fn Listing.start(today: Date, unreachable: Str = "") -> Listing {
+  lock = lock_records()
   records = load()
   calendar = Calendar.new([:monday, :tuesday, :wednesday, :thursday, :friday], holidays: [])
-  var listing = Listing { court: Court.new(calendar, notice_days: 14) }
+  var listing = Listing { lock, court: Court.new(calendar, notice_days: 14) }
   for title, date in records.dates {
     listing.hearings[title] = listing.court.add_hearing(title, date)
   }
@@ -128,8 +143,13 @@ fn first_records() -> Records {
   }
 }
 
-fn main() {
+fn reset_records() {
+  _lock = lock_records()
   save(first_records())
+}
+
+fn main() {
+  reset_records()
   adjournment.session(() => {
     var listing = Listing.start(today: march(1), unreachable: "Defence")
     listing.adjourn("Trial", march(22), today: march(1))
@@ -142,7 +162,7 @@ fn main() {
 
   for day in [2, 3] {
     Console.print("The system restarts on {march(day)}.")
-    adjournment.session(() => { _ = Listing.start(today: march(day)) })
+    adjournment.session(() => { _listing = Listing.start(today: march(day)) })
   }
 
   Console.print("After one more restart, Trial is adjourned by a day.")

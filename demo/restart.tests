@@ -53,7 +53,7 @@ fn start_and_adjourn() {
 }
 
 fn restart_on(day: Int) {
-  adjournment.session(() => { _ = Listing.start(today: march(day)) })
+  adjournment.session(() => { _listing = Listing.start(today: march(day)) })
 }
 
 test "whatever fails in an adjournment, everyone is told of it if it was saved, and nobody if not" {
@@ -128,7 +128,7 @@ test "records that name a hearing with no date are refused" {
   var records = first_records()
   _ = records.dates.swap_remove("Sentencing")
   save(records)
-  expect adjournment.session(() => { _ = Listing.start(today: march(1)) }) fails NotListed {
+  expect adjournment.session(() => { _listing = Listing.start(today: march(1)) }) fails NotListed {
     title: "Sentencing",
   }
 }
