@@ -350,6 +350,11 @@ pub fn Court.preview(self, hearing: HearingId, new_date: Date, today: Date) -> L
     succeeds or fails :no_court_day(_) or fails :fixed(_, _)
   }
 
+  // The calendar is never blamed for an adjournment that would succeed with no limit.
+  claim if fails :no_court_day(_) or fails :not_a_court_day {
+    not @adjournment(hearing, new_date).is_possible()
+  }
+
   list_moves(@schedule, @adjournment(hearing, new_date).plan(today, @notice_days))
 }
 

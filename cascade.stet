@@ -50,6 +50,8 @@ pub fn Adjournment.plan(self, today: Date, notice_days: Days) -> NewDates {
     }
   }
 
+  claim if fails :no_court_day(_) { not @is_possible() }
+
   listed = @schedule.hearings.get(@hearing) else fail Refusal.unknown_hearing
   proof circle_has_to_move(self)
   if fixed_in_circle(@schedule, @hearing) is some(id) {
@@ -278,6 +280,11 @@ pub spec fn Adjournment.allows(self, new_dates: NewDates) -> Bool {
       if new_dates.get(id) is some(date) { @can_move(id, date) }
     })
     and every id: HearingId { are_gaps_kept(@schedule, new_dates, id) }
+}
+
+// Some dates would keep every rule but the daily limit.
+pub spec fn Adjournment.is_possible(self) -> Bool {
+  any new_dates: NewDates { @allows(new_dates) }
 }
 
 pub spec fn Adjournment.can_move(self, id: HearingId, date: Date) -> Bool {
