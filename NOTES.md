@@ -17,6 +17,7 @@
 10. A hearing's date never changes while it's fixed.
 11. The restart example never records a party as told of a notice that didn't go out.
 12. No listing in the restart example saves or sends anything while another has the records. One that has ended or crashed keeps nobody out.
+13. An adjournment that would succeed with no limit is never refused with the calendar as its reason.
 
 ## Other rules
 - When a notifier fails, the hearings stay moved and the notice stays owed. It can be sent again while there's time. After that it's held back, and the clerk has to adjourn that hearing again, after releasing it if it's fixed.
@@ -41,12 +42,13 @@
 - Every hearing on a day counts toward the limit. One that leaves frees its place, even within the same adjournment.
 - Earlier days are filled first. When too many could come to a day, the adjourned hearing goes first. Then it's the earlier old date, then the title that sorts first, then the one recorded first, but none goes ahead of a hearing that it follows. Titles sort by their bytes, so "Z" is before "a".
 - Hearings that move together take the turn of the first of them. If they don't all fit they wait, and those behind them may take the places. If there are more of them than the limit, any adjournment that would move them is refused.
+- Under a limit, if a dependent hearing is left with no day, the refusal names it and the limit if the adjournment would succeed with no limit. Otherwise it gives the reason that it would with no limit, which may name another hearing.
 - **Who's leaving a day, with a gap of 0:** a hearing counts as leaving its day for as long as any hearing that it follows is still waiting for a date. So the last of those can only come to that day if there's room both for itself and for every hearing that its coming would keep there. If there isn't, it waits and they leave, which may leave a place unused. The clerk's date is judged in the same way.
 - The next date only has to pass the checks on a clerk's date, so adjourning to it is still refused if a dependent hearing has no day left, or is fixed and would have to move.
 - Any hearing can be fixed, whatever its date, and a new one isn't. Fixing and releasing move nothing and send nothing. They and reading refuse an unknown hearing, and nothing else.
 - One release undoes any number of fixings, and the hearing then behaves as if it had never been fixed.
 - Adjourning or previewing a fixed hearing is refused before any check on the clerk's date, with a reason that names it, and it has no next date. The same goes for a hearing that moves together with a fixed one, and the reason names the fixed one.
-- An adjournment that would break the gap before a fixed hearing is refused, after the checks on the clerk's date. One that fits in the slack goes ahead. If another dependent has no day left as well, either reason may be given.
+- An adjournment that would break the gap before a fixed hearing is refused, after the checks on the clerk's date. One that fits in the slack goes ahead. If another dependent has no day left as well, then with no limit either reason may be given. Under a limit, the rule for a hearing that's left with no day decides.
 - A fixed hearing never counts as leaving its day, so it always holds its place under the limit. No hearing gets an earlier turn because a fixed one follows it, even if that would have saved the adjournment.
 - A fixed hearing can be linked and joined, marking returns it, and its owed notices are sent, like any other's.
 - `Refusal` may gain reasons, and a program that lists them all then has to add the new ones.

@@ -62,7 +62,7 @@ demo/main.stet also shows a refused date and a notifier that fails.
 | `adjourn(hearing, new_date, today)` | Makes the moves and sends the notices. |
 | `resend(today)` | Sends the notices that are still owed, and returns those that remain. |
 
-`adjourn` fails with a `Refusal` if the hearing is fixed (`:fixed`), if the new date isn't later than the old one, isn't a court day, leaves too little notice, is one that a party can't attend (`:cannot_attend`) or has no room (`:no_room`), or if a dependent hearing can't move as it would have to, since it's fixed (`:fixed`) or has no usable day left (`:no_court_day`). It gives the first of those that applies, or either of the last two. Gaps and notice are counted in calendar days, with one notice period for the whole court, and a dependent hearing only moves once the slack in its gap is used up. A hearing whose date has passed can still be adjourned, with its dependents, so fix one once it has been held. `today` has to be the day on which the notifiers send, so one that might run past midnight should fail if the date is no longer `notice.issued_on`.
+`adjourn` fails with a `Refusal` if the hearing is fixed (`:fixed`), if the new date isn't later than the old one, isn't a court day, leaves too little notice, is one that a party can't attend (`:cannot_attend`) or has no room (`:no_room`), or if a dependent hearing can't move as it would have to, since it's fixed (`:fixed`), the calendar has no usable day left for it (`:no_court_day`) or the daily limit leaves it none (`:no_day_within_limit`). It gives the first of those that applies, and a dependent hearing's reason comes last. Gaps and notice are counted in calendar days, with one notice period for the whole court, and a dependent hearing only moves once the slack in its gap is used up. A hearing whose date has passed can still be adjourned, with its dependents, so fix one once it has been held. `today` has to be the day on which the notifiers send, so one that might run past midnight should fail if the date is no longer `notice.issued_on`.
 
 `join` refuses an unknown id, a date that's later than the hearing's (`:after_hearing`), and a date other than the last that a party who has joined already was given (`:not_as_given`).
 
@@ -74,6 +74,8 @@ Marking days, clearing them and changing the limit move nothing and send nothing
 A hearing whose gap is broken goes to the first court day that keeps its gaps, that all its parties can attend, and that has room. One whose gaps still hold stays, even on a day that's marked or over the limit. Hearings that are linked both ways, or in a circle, move together, so their day has to suit all their parties and have room for them all.
 
 Every hearing on a day counts toward the limit, and one that leaves frees its place, even within the same adjournment. Earlier days are filled first. The adjourned hearing goes first, and then it's the earlier old date, the title that sorts first and the one recorded first, but none goes ahead of a hearing that it follows. NOTES.md has the rule for other gaps of 0, which can leave a place unused.
+
+If a dependent hearing is left with no day under a limit, the reason depends on what would happen without one. If the adjournment would then succeed, it's `:no_day_within_limit(dependent, daily_limit)`, which names that hearing, or one that moves together with it. Otherwise it's the reason that you'd get with no limit, which is `:no_court_day` or `:fixed`.
 
 `next_date` refuses an unknown hearing. It only checks the clerk's date, so `preview` that date to see whether the dependent hearings can move too.
 
@@ -317,6 +319,7 @@ Dates:
 - The adjourned hearing lands on the clerk's date. No call but `adjourn` moves a hearing.
 - Every linked hearing follows its predecessor by at least the gap, at all times. No link is dropped or shortened, and `link` accepts any two different hearings whose dates keep the gap.
 - With no limit, an adjournment is only refused if no dates could keep those rules without moving a fixed hearing. No hearing is put off for longer than the rules force.
+- With a limit or without, the calendar is only given as the reason if no dates could keep those rules. `:no_day_within_limit` gives the Court's limit, and is only the reason if the adjournment would succeed with none.
 - A refused adjournment changes nothing and sends nothing. A clerk's date that fails a check is refused, with the first one that it fails.
 - A party who's named as `:cannot_attend` is marked on that day, and is a party to the hearing or to one that moves together with it.
 - `next_date` returns the earliest date from its start that passes the checks on a clerk's date, or none if none does. It only refuses an unknown hearing.
@@ -364,10 +367,11 @@ tests/model.tests compares a Court with a slow model, over generated calendars a
 - Notices go out in order of their new dates, and a notifier that fails isn't tried again for that notice in the same call.
 - `unsent` lists nothing twice and nothing that was delivered, and a notice that's too late has the right names.
 - With a limit, a clerk's date is refused just when it has no room, places are given out in the order above, and an adjournment is only refused for a dependent hearing if that leaves it no day, or breaks its gap while it's fixed.
+- With a limit, if a dependent hearing is left with no day, `:no_day_within_limit` names one that has none, or else the refusal is just the one that there would be with no limit.
 - With a limit, a hearing whose gaps still hold stays. If there are no gaps of 0, one that moves only passes over an otherwise usable day if that day ends up full.
 - A dependent hearing that's named as `:fixed` is one whose gap would be broken. Fixing hearings makes no difference to an adjournment that would have succeeded without moving them.
 - A Court that's rebuilt at any step, with its marked days, limit and fixed hearings, and with the same ids or others, goes on to make the same moves and send the same notices.
-- `link` gives the right reason for a refusal, and `:no_court_day` names a hearing that has none.
+- `link` gives the right reason for a refusal, and `:no_court_day` names a hearing that has none even with no limit.
 
 demo/restart.tests runs the restart example with crashes, disk faults and a power loss. No notice is lost, and a crash repeats only the one that was being sent. Wherever its output fills up, just the parties whose letters were written whole are recorded as told. Over generated series of starts and endings, a listing is refused just while another has the records, and then saves and sends nothing. Of several that start at once, none undoes another's work. test/restart.sh runs it as a real process: on a full device, beside another, and after one is killed. slow/importer.sh runs this page's examples in a program that adds the package.
 

@@ -347,12 +347,17 @@ pub fn Court.preview(self, hearing: HearingId, new_date: Date, today: Date) -> L
   } else if not @has_room(hearing, new_date) {
     fails :no_room(limit) and @daily_limit == limit
   } else {
-    succeeds or fails :no_court_day(_) or fails :fixed(_, _)
+    succeeds or fails :no_court_day(_) or fails :fixed(_, _) or fails :no_day_within_limit(_, _)
   }
 
   // The calendar is never blamed for an adjournment that would succeed with no limit.
   claim if fails :no_court_day(_) or fails :not_a_court_day {
     not @adjournment(hearing, new_date).is_possible()
+  }
+
+  // The limit is only blamed for a dependent hearing if removing it would be enough.
+  claim if fails :no_day_within_limit(_, limit) {
+    @daily_limit == limit and @adjournment(hearing, new_date).is_possible()
   }
 
   list_moves(@schedule, @adjournment(hearing, new_date).plan(today, @notice_days))

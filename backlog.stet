@@ -10,11 +10,14 @@ import ./calendar { Days }
 import ./cascade { Adjournment }
 import ./links { circles_from }
 import ./notices { Parties, PartyId }
-import ./schedule { Hearing, HearingId, NewDates, Refusal, Schedule }
+import ./schedule { Hearing, HearingId, NewDates, Schedule }
 
 import time { Date }
 
 pub type DailyLimit = Int where it >= 1
+
+// A hearing is left with no day. A Backlog can't tell whether the limit is to blame for that.
+pub data Unplaced { hearing: Hearing }
 
 // One hearing, or several that move together. `first` is the one whose turn they all take.
 type Group {
@@ -122,9 +125,7 @@ pub fn Backlog.could_have_room(self) -> Bool {
 }
 
 // Puts the adjourned hearing on the clerk's date, and fills each day from then on.
-pub fn Backlog.fill_days(take self, adjournment: Adjournment) -> NewDates fails Refusal {
-  claim succeeds or fails :no_court_day(_)
-
+pub fn Backlog.fill_days(take self, adjournment: Adjournment) -> NewDates fails Unplaced {
   var day = adjournment.date
   @move(@adjourned, day)
   loop {
@@ -146,9 +147,7 @@ pub fn Backlog.fill_days(take self, adjournment: Adjournment) -> NewDates fails 
 }
 
 // Offers `day` to each group that's due, in turn, until it's full.
-fn Backlog.fill(edit self, adjournment: Adjournment, day: Date) fails Refusal {
-  claim succeeds or fails :no_court_day(_)
-
+fn Backlog.fill(edit self, adjournment: Adjournment, day: Date) fails Unplaced {
   while @taken_on(day) < @limit and @due.pop(is_sooner) is some(turn) {
     decreases @blocked.size + @due.size
 
@@ -159,14 +158,13 @@ fn Backlog.fill(edit self, adjournment: Adjournment, day: Date) fails Refusal {
     } else if @could_fit(turn) {
       @put_off(turn, until_after: day)
     } else {
-      fail :no_court_day(@group(turn).first)
+      fail Unplaced { hearing: @group(turn).first }
     }
   }
 }
 
-fn Backlog.put_off(edit self, turn: Turn, until_after: Date) fails Refusal {
+fn Backlog.put_off(edit self, turn: Turn, until_after: Date) fails Unplaced {
   claim @blocked.size == old @blocked.size and @due.size == old @due.size
-  claim succeeds or fails :no_court_day(_)
 
   @upcoming.get_or_insert(@group(turn).date_after(until_after, 1), []).push(turn)
 }
@@ -196,8 +194,7 @@ fn Backlog.fits(self, turn: Turn, day: Date) -> Bool {
 fn Backlog.could_fit(self, turn: Turn) -> Bool { @group(turn).hearings.size <= @limit }
 
 // Moves a group to `day`. Each group that this unblocks keeps its own day, or joins the queue.
-fn Backlog.move(edit self, moved: Turn, day: Date) fails Refusal {
-  claim succeeds or fails :no_court_day(_)
+fn Backlog.move(edit self, moved: Turn, day: Date) fails Unplaced {
   claim @blocked.size + @due.size <= old @blocked.size + old @due.size
 
   for id in copy @group(moved).hearings { @new_dates[id] = day }
@@ -239,8 +236,8 @@ fn Backlog.group(self, turn: Turn) -> read Group {
 fn Backlog.taken_on(self, day: Date) -> Size { @places_taken.get(day) else 0 }
 
 // Fails if the group would have to wait until after the last date that there is.
-fn Group.date_after(self, date: Date, days: Days) -> Date fails Refusal {
-  date.plus_days(days) else fail :no_court_day(@first)
+fn Group.date_after(self, date: Date, days: Days) -> Date fails Unplaced {
+  date.plus_days(days) else fail Unplaced { hearing: @first }
 }
 
 fn is_sooner(a: Turn, b: Turn) -> Bool { a < b }

@@ -51,6 +51,7 @@ pub fn Adjournment.plan(self, today: Date, notice_days: Days) -> NewDates {
   }
 
   claim if fails :no_court_day(_) { not @is_possible() }
+  claim if fails :no_day_within_limit(_, limit) { @daily_limit == limit and @is_possible() }
 
   listed = @schedule.hearings.get(@hearing) else fail Refusal.unknown_hearing
   proof circle_has_to_move(self)
@@ -70,7 +71,12 @@ pub fn Adjournment.plan(self, today: Date, notice_days: Days) -> NewDates {
   limit = @daily_limit else return reflow(self)
   backlog = Backlog.new(@schedule, @parties, @hearing, limit)
   if not backlog.has_room_on(@date) { fail Refusal.no_room(limit) }
-  new_dates = backlog.fill_days(self)
+  new_dates = backlog.fill_days(self) catch unplaced {
+    // If it would be refused with no limit too, this fails with that reason.
+    _ = reflow(self)
+    fail Refusal.no_day_within_limit(unplaced.hearing, limit)
+  }
+
   check_gaps_before_fixed(self, new_dates)
   if not keeps_the_rules(self, new_dates, limit) { panic("the new dates keep every rule") }
   new_dates

@@ -27,6 +27,7 @@ pub type Refusal =
   | cannot_attend(party: PartyId, name: Text)
   | no_room(daily_limit: Int)
   | fixed(hearing: HearingId, title: Text)
+  | no_day_within_limit(dependent: Hearing, daily_limit: Int)
 
 Refusal is Shown {
   fn text(self) -> Text {
@@ -49,6 +50,9 @@ Refusal is Shown {
       :no_room(daily_limit) =>
         "that day has no room, with a limit of {daily_limit.with_noun("hearing", "hearings")} a day"
       :fixed(_, title) => "{title} is fixed to its date, and can't be moved"
+      :no_day_within_limit(dependent, daily_limit) =>
+        "the limit of {daily_limit.with_noun("hearing", "hearings")} a day "
+          + "leaves no day for {dependent.title}"
     }
   }
 }

@@ -66,6 +66,10 @@ test "each refusal tells the clerk why" {
       Refusal.fixed(Id.from_number<Hearing>(1), "Trial"),
       "Trial is fixed to its date, and can't be moved",
     ),
+    (
+      Refusal.no_day_within_limit(Hearing { title: "Costs", date: march(8) }, daily_limit: 1),
+      "the limit of 1 hearing a day leaves no day for Costs",
+    ),
   )
 
   expect "{refusal}" == message

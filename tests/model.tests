@@ -157,6 +157,11 @@ fn Model.in_the_way(self, days: [Int]) -> List<Int> {
     .map(link => link.dependent)
 }
 
+// The hearings that `days` leaves with no day.
+fn Model.stranded(self, days: [Int]) -> List<Int> {
+  @numbers().filter(number => days[number] == no_day or @setup.is_past_the_end(days[number]))
+}
+
 // The parties to `hearings` who can't attend on `day`.
 fn Model.absent(self, hearings: [Int], day: Int) -> List<Int> {
   @hearings_and_parties.keys()
@@ -527,6 +532,12 @@ fn numbers_below(count: Size, is_reversed: Bool) -> List<Int> {
   List.filled_by(count, at => if is_reversed { count - 1 - at } else { at })
 }
 
+// If several hearings have no court day left or are fixed, the refusal may name any of them.
+fn Pair.obstacles(self, days: [Int]) -> List<Refusal> {
+  @model.stranded(days).map(number => Refusal.no_court_day(@model.hearing(number)))
+    + @model.in_the_way(days).map(number => Refusal.fixed(@hearings[number], "{number}"))
+}
+
 fn Pair.adjourn(edit self, hearing: Int, day: Int) {
   id = @hearings[hearing]
   date = @model.setup.date(day)
@@ -564,14 +575,27 @@ fn Pair.adjourn(edit self, hearing: Int, day: Int) {
     return
   }
 
-  // If several hearings have no court day left or are fixed, the refusal may name any of them.
   days = pushing.days_after(hearing, day)
-  stranded = @model.numbers()
-    .filter(number => days[number] == no_day or @model.setup.is_past_the_end(days[number]))
-  in_the_way = @model.in_the_way(days)
-  if not stranded.is_empty() or not in_the_way.is_empty() {
-    expect stranded.any(number => preview_refusal == Refusal.no_court_day(@model.hearing(number)))
-      or in_the_way.any(number => preview_refusal == Refusal.fixed(@hearings[number], "{number}"))
+  obstacles = @obstacles(days)
+  if not obstacles.is_empty() {
+    stranded = @model.stranded(days)
+    if @model.limit is some(limit) and not stranded.is_empty() {
+      unlimited = Model { ..pushing, limit: none }
+      obstacles_with_no_limit = @obstacles(unlimited.days_after(hearing, day))
+      if obstacles_with_no_limit.is_empty() {
+        expect stranded.any(
+          number => preview_refusal == Refusal.no_day_within_limit(@model.hearing(number), limit)
+        )
+      } else {
+        expect obstacles_with_no_limit.any(refusal => preview_refusal == refusal)
+        @court.set_daily_limit(none)
+        expect refusal_of(() => { _ = @court.preview(id, date, today) }) == preview_refusal
+        @court.set_daily_limit(limit)
+      }
+    } else {
+      expect obstacles.any(refusal => preview_refusal == refusal)
+    }
+
     expect refusal_of(() => { _ = @court.adjourn(id, date, today) }) == preview_refusal
     return
   }

@@ -85,8 +85,8 @@ test "the limit is blamed if more hearings move together than it allows" {
     var listing = Listing.new(working_week())
     listing.court.link(listing.sentencing, listing.costs, gap: 0)
     listing.court.link(listing.costs, listing.sentencing, gap: 0)
-    expect "{listing.refusal(listing.trial, 22)}"
-      == "the limit of 1 hearing a day leaves no day for Costs"
+    expect listing.refusal(listing.trial, 22)
+      == :no_day_within_limit(Hearing { title: "Costs", date: march(15) }, 1)
     expect listing.refusal(listing.sentencing, 22) == :no_room(1)
 
     listing.court.set_daily_limit(2)
@@ -99,8 +99,8 @@ test "the limit is blamed if another hearing takes the only day that one could h
   session(() => {
     var listing = Listing.with_rivals(three_days())
     _ = listing.court.mark_days(listing.probation, march(30), march(30))
-    expect "{listing.refusal(listing.trial, 22)}"
-      == "the limit of 1 hearing a day leaves no day for Sentencing"
+    expect listing.refusal(listing.trial, 22)
+      == :no_day_within_limit(Hearing { title: "Sentencing", date: march(15) }, 1)
 
     listing.court.set_daily_limit(none)
     listing.adjourn(listing.trial, 22)

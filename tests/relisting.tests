@@ -290,7 +290,8 @@ test "dependent hearings that move together wait for room, and are refused if no
     listing.add_after(listing.trial, gap: 7, "Review", 16)
     _ = listing.court.add_hearing("Mention", march(29))
     listing.court.set_daily_limit(1)
-    expect listing.refusal(22) == :no_court_day(Hearing { title: "Costs", date: march(15) })
+    expect listing.refusal(22)
+      == :no_day_within_limit(Hearing { title: "Costs", date: march(15) }, 1)
 
     listing.court.set_daily_limit(2)
     expect listing.adjourn_trial(22)
