@@ -294,3 +294,18 @@ test "of the clerks who start at once, those who get in don't undo each other's 
   expect is_adjourned.find(true) is some(at) and load().dates["Trial"] == march(days[at])
   expect letters().size == 3 and recorded_letters().sorted() == letters().sorted()
 }
+
+// The first records, with another name for the Crown.
+fn records_with_crown_as(name: Str) -> Records {
+  var records = first_records()
+  _ = records.known_dates.swap_remove(("Trial", "Crown"))
+  records.known_dates[("Trial", name)] = march(8)
+  records
+}
+
+test "a party whose name is empty is told like anyone else" {
+  save(records_with_crown_as(""))
+  start_and_adjourn()
+  restart_on(2)
+  expect printed().sorted() == all_letters.map(letter => letter.replace("Crown", ""))
+}
