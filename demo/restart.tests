@@ -309,3 +309,35 @@ test "a party whose name is empty is told like anyone else" {
   restart_on(2)
   expect printed().sorted() == all_letters.map(letter => letter.replace("Crown", ""))
 }
+
+test "whatever a party's name, they're told unless it's their mail that's down" (
+  name: Text,
+  is_down: Bool,
+) {
+  save(records_with_crown_as(name))
+  adjournment.session(() => {
+    var listing = if is_down {
+      Listing.start(today: march(1), unreachable: name)
+    } else {
+      Listing.start(today: march(1))
+    }
+
+    listing.adjourn("Trial", march(22), today: march(1))
+  })
+
+  for (title, party), known_date in load().known_dates {
+    expect (known_date == load().dates[title]) == not (is_down and party == name)
+  }
+}
+
+test "whatever their name, a party who's added after the start is told" (name: Text) {
+  save(first_records())
+  adjournment.session(() => {
+    var listing = Listing.start(today: march(1))
+    party = listing.find_or_add_party(name)
+    listing.court.join(party, listing.id_of("Trial"))
+    listing.adjourn("Trial", march(22), today: march(1))
+  })
+
+  expect load().known_dates.get(("Trial", name)) == march(22)
+}
