@@ -146,7 +146,7 @@ fn lock_records() -> io.Lock {
 }
 
 // Sends first and saves second, so a crash in between can't lose the notice.
-fn notify(notice: Notice, unreachable: Str) {
+fn notify(notice: Notice, unreachable: Text?) {
   if notice.party_name == unreachable { fail Undelivered { reason: "their mail is down" } }
 
   // Console.print wouldn't do, since it returns even if the line is never written.
@@ -177,7 +177,7 @@ fn Listing.id_of(self, title: Str) -> HearingId {
   @hearings.get(title) else fail NotListed { title }
 }
 
-fn Listing.find_or_add_party(edit self, name: Str, unreachable: Str = "") -> PartyId {
+fn Listing.find_or_add_party(edit self, name: Str, unreachable: Text? = none) -> PartyId {
   if not @parties.has(name) {
     @parties[name] = @court.add_party(name, notice => notify(notice, unreachable))
   }
@@ -186,7 +186,7 @@ fn Listing.find_or_add_party(edit self, name: Str, unreachable: Str = "") -> Par
 }
 
 // Rebuilds the Court from the records, and sends what's still owed.
-fn Listing.start(today: Date, unreachable: Str = "") -> Listing {
+fn Listing.start(today: Date, unreachable: Text? = none) -> Listing {
   lock = lock_records()
   records = load()
   calendar = Calendar.new([:monday, :tuesday, :wednesday, :thursday, :friday], holidays: [])
@@ -373,7 +373,7 @@ tests/model.tests compares a Court with a slow model, over generated calendars a
 - A Court that's rebuilt at any step, with its marked days, limit and fixed hearings, and with the same ids or others, goes on to make the same moves and send the same notices.
 - `link` gives the right reason for a refusal, and `:no_court_day` names a hearing that has none even with no limit.
 
-demo/restart.tests runs the restart example with crashes, disk faults and a power loss. No notice is lost, and a crash repeats only the one that was being sent. Wherever its output fills up, just the parties whose letters were written whole are recorded as told. Over generated series of starts and endings, a listing is refused just while another has the records, and then saves and sends nothing. Of several that start at once, none undoes another's work. test/restart.sh runs it as a real process: on a full device, beside another, and after one is killed. slow/importer.sh runs this page's examples in a program that adds the package.
+demo/restart.tests runs the restart example with crashes, disk faults and a power loss. No notice is lost, and a crash repeats only the one that was being sent. Wherever its output fills up, just the parties whose letters were written whole are recorded as told. A party is told whatever their name. Over generated series of starts and endings, a listing is refused just while another has the records, and then saves and sends nothing. Of several that start at once, none undoes another's work. test/restart.sh runs it as a real process: on a full device, beside another, and after one is killed. slow/importer.sh runs this page's examples in a program that adds the package.
 
 Examples test which of two hearings with the same title and date goes first, that each `Weekday` is the day that it names, the refusals for unknown ids, a caller that's canceled while a notifier waits, and the wording of messages. test/large.stet times large cascades, and moving 100,000 hearings takes about 0.1 s, as does rebuilding a Court that owes 100,000 notices and sending them. In a development build, `idmap`'s checks make filling a Court take quadratic time, about 2 s for 16,000 hearings.
 

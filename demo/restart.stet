@@ -31,7 +31,7 @@ fn lock_records() -> io.Lock {
 }
 
 // Sends first and saves second, so a crash in between can't lose the notice.
-fn notify(notice: Notice, unreachable: Str) {
+fn notify(notice: Notice, unreachable: Text?) {
   if notice.party_name == unreachable { fail Undelivered { reason: "their mail is down" } }
 
   // Console.print wouldn't do, since it returns even if the line is never written.
@@ -62,7 +62,7 @@ fn Listing.id_of(self, title: Str) -> HearingId {
   @hearings.get(title) else fail NotListed { title }
 }
 
-fn Listing.find_or_add_party(edit self, name: Str, unreachable: Str = "") -> PartyId {
+fn Listing.find_or_add_party(edit self, name: Str, unreachable: Text? = none) -> PartyId {
   if not @parties.has(name) {
     @parties[name] = @court.add_party(name, notice => notify(notice, unreachable))
   }
@@ -71,7 +71,7 @@ fn Listing.find_or_add_party(edit self, name: Str, unreachable: Str = "") -> Par
 }
 
 // Rebuilds the Court from the records, and sends what's still owed.
-fn Listing.start(today: Date, unreachable: Str = "") -> Listing {
+fn Listing.start(today: Date, unreachable: Text? = none) -> Listing {
   lock = lock_records()
   records = load()
   calendar = Calendar.new([:monday, :tuesday, :wednesday, :thursday, :friday], holidays: [])

@@ -247,7 +247,7 @@ test "whatever the clerks do, a start is refused just while another has the reco
       (saved, sent, is_in_use) = (load(), letters(), not listings.is_empty())
       match step {
         :start(clerk, can_reach_defence) => {
-          unreachable = if can_reach_defence { "Nobody" } else { "Defence" }
+          unreachable: Text? = if can_reach_defence { none } else { "Defence" }
           listings[clerk] = Listing.start(today: march(1), unreachable) catch problem {
             expect is_in_use and "{problem}" == in_use and load() == saved and letters() == sent
             continue
@@ -316,12 +316,7 @@ test "whatever a party's name, they're told unless it's their mail that's down" 
 ) {
   save(records_with_crown_as(name))
   adjournment.session(() => {
-    var listing = if is_down {
-      Listing.start(today: march(1), unreachable: name)
-    } else {
-      Listing.start(today: march(1))
-    }
-
+    var listing = Listing.start(today: march(1), unreachable: if is_down { name } else { none })
     listing.adjourn("Trial", march(22), today: march(1))
   })
 
