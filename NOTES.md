@@ -1,8 +1,7 @@
 # Notes
 
 ## Open questions about the spec
-- **What should happen when an adjournment would push a fixed hearing?** The ticket only speaks of adjourning the fixed hearing itself. Its date can't change (rule 10) and its gap has to hold (rule 3), so the whole adjournment is refused, with the same reason, which names the fixed hearing. The clerk can choose an earlier date, or have it released.
-- **Should the next date look ahead to a fixed dependent?** It doesn't, since it only has to pass the checks on a clerk's date. So it may give a date that's then refused, as above.
+None.
 
 ## Rules that must always hold
 1. No hearing is moved to a day when the court doesn't sit, or to a holiday.
@@ -48,8 +47,8 @@
 - Any hearing can be fixed, whatever its date, and a new one isn't. Fixing and releasing move nothing and send nothing. They and reading refuse an unknown hearing, and nothing else.
 - One release undoes any number of fixings, and the hearing then behaves as if it had never been fixed.
 - Adjourning or previewing a fixed hearing is refused before any check on the clerk's date, with a reason that names it, and it has no next date. The same goes for a hearing that moves together with a fixed one, and the reason names the fixed one.
-- An adjournment that would break the gap before a fixed hearing is refused, after the checks on the clerk's date. One that fits in the slack goes ahead. If another dependent has no day left as well, then with no limit either reason may be given. Under a limit, the rule for a hearing that's left with no day decides.
-- A fixed hearing never counts as leaving its day, so it always holds its place under the limit. No hearing gets an earlier turn because a fixed one follows it, even if that would have saved the adjournment.
+- An adjournment that would break the gap before a fixed hearing is refused whole, after the checks on the clerk's date, with a reason that names it. One that fits in the slack goes ahead. If another dependent has no day left as well, then with no limit either reason may be given. Under a limit, the rule for a hearing that's left with no day decides.
+- A fixed hearing never counts as leaving its day, so it always holds its place under the limit. No hearing gets an earlier turn because a fixed one follows it, or because it has few days to choose from, even if that would have saved the adjournment.
 - A fixed hearing can be linked and joined, marking returns it, and its owed notices are sent, like any other's.
 - `Refusal` may gain reasons, and a program that lists them all then has to add the new ones.
 - Moves are listed, and their notices sent, in order of their new dates. `resend` keeps that order too.

@@ -77,6 +77,8 @@ Every hearing on a day counts toward the limit, and one that leaves frees its pl
 
 If a dependent hearing is left with no day under a limit, the reason depends on what would happen without one. If the adjournment would then succeed, it's `:no_day_within_limit(dependent, daily_limit)`, which names that hearing, or one that moves together with it. Otherwise it's the reason that you'd get with no limit, which is `:no_court_day` or `:fixed`.
 
+Places are given out in the order above even where another would have saved the adjournment, so a title can decide a refusal. Say that Costs and Sentencing are both pushed to a day with one place left, and Sentencing can't be any later, since a fixed hearing follows it or it has no other day. Costs takes the place and the adjournment is refused, though it would succeed if Costs were called Taxation. The clerk may get round this by adjourning the dependent hearing first, which here means putting Sentencing on that day.
+
 `next_date` refuses an unknown hearing. It only checks the clerk's date, so `preview` that date to see whether the dependent hearings can move too.
 
 ## Fixed hearings
@@ -375,7 +377,7 @@ tests/model.tests compares a Court with a slow model, over generated calendars a
 
 demo/restart.tests runs the restart example with crashes, disk faults and a power loss. No notice is lost, and a crash repeats only the one that was being sent. Wherever its output fills up, just the parties whose letters were written whole are recorded as told. A party is told whatever their name. Over generated series of starts and endings, a listing is refused just while another has the records, and then saves and sends nothing. Of several that start at once, none undoes another's work. test/restart.sh runs it as a real process: on a full device, beside another, and after one is killed. slow/importer.sh runs this page's examples in a program that adds the package.
 
-Examples test which of two hearings with the same title and date goes first, that each `Weekday` is the day that it names, the refusals for unknown ids, a caller that's canceled while a notifier waits, and the wording of messages. test/large.stet times large cascades, and moving 100,000 hearings takes about 0.1 s, as does rebuilding a Court that owes 100,000 notices and sending them. In a development build, `idmap`'s checks make filling a Court take quadratic time, about 2 s for 16,000 hearings.
+Examples test which of two hearings with the same title and date goes first, that a title can decide a refusal, that each `Weekday` is the day that it names, the refusals for unknown ids, a caller that's canceled while a notifier waits, and the wording of messages. test/large.stet times large cascades, and moving 100,000 hearings takes about 0.1 s, as does rebuilding a Court that owes 100,000 notices and sending them. In a development build, `idmap`'s checks make filling a Court take quadratic time, about 2 s for 16,000 hearings.
 
 test/crowded.stet times cascades under a limit. Spreading 10,000 hearings at ten a day takes about 0.01 s, and 100,000 about 0.2 s, or a little longer with a fixed hearing after each. A day that has room left is offered to every hearing that's waiting, so if most of them can't take it, the time grows with the square of their number. With a party who's away every Friday, or with pairs that can't use a day's last place, 10,000 take about 0.3 s and 100,000 about 25 s. With a limit, each call also looks at the date of every hearing in the Court.
 

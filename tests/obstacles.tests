@@ -25,12 +25,12 @@ fn three_days() -> Calendar {
 
 // Trial is on Monday the 8th. Sentencing and Costs are on the 15th, and Sentencing follows Trial by
 // a week. The limit is 1.
-fn Listing.new(calendar: Calendar) -> Listing {
+fn Listing.new(calendar: Calendar, costs_title: Str = "Costs") -> Listing {
   var court = Court.new(calendar, notice_days: 14)
   court.set_daily_limit(1)
   trial = court.add_hearing("Trial", march(8))
   sentencing = court.add_hearing("Sentencing", march(15))
-  costs = court.add_hearing("Costs", march(15))
+  costs = court.add_hearing(costs_title, march(15))
   court.link(trial, sentencing, gap: 7)
   for name in ["Crown", "Defence"] {
     court.join(court.add_party(name, notice => post_to(name, notice)), trial)
@@ -42,8 +42,8 @@ fn Listing.new(calendar: Calendar) -> Listing {
 }
 
 // Costs follows Trial by a week too.
-fn Listing.with_rivals(calendar: Calendar) -> Listing {
-  var listing = Listing.new(calendar)
+fn Listing.with_rivals(calendar: Calendar, costs_title: Str = "Costs") -> Listing {
+  var listing = Listing.new(calendar, costs_title)
   listing.court.link(listing.trial, listing.costs, gap: 7)
   listing
 }
@@ -138,5 +138,14 @@ test "a title can decide a refusal, which adjourning the dependent hearing first
     listing.adjourn(listing.sentencing, 29)
     listing.adjourn(listing.trial, 22)
     expect listing.days() == [22, 29, 30] and listing.court.hearing(review)?.date == march(31)
+  })
+}
+
+test "the same adjournment succeeds if the other hearing's title sorts later" {
+  session(() => {
+    var listing = Listing.with_rivals(working_week(), costs_title: "Taxation")
+    _ = listing.add_fixed_review(31, gap: 2)
+    listing.adjourn(listing.trial, 22)
+    expect listing.days() == [22, 29, 30]
   })
 }
