@@ -117,6 +117,25 @@ fn before_fixed(shape: Str, limit: DailyLimit?) {
   listing.adjourn(shape, per_day: limit else hearing_count(), is_weekday)
 }
 
+// The last hearings to get a turn move together, and are more than any day can hold.
+fn too_many_together() {
+  var listing = Listing.new(limit: 10)
+  circle = List.filled_by(11, at => listing.court.add_hearing("Review {at}", march(16)))
+  for at, id in circle {
+    listing.court.link(listing.trial, id, gap: 7)
+    listing.court.link(id, circle[(at + 1) % circle.size], gap: 0)
+  }
+
+  started = Clock.monotonic()
+  _ = listing.court.adjourn(listing.trial, march(22), today: march(1)) catch refusal {
+    if refusal is not :no_day_within_limit(_, 10) { panic("the limit is to blame") }
+    Console.print("too many together: refused in {Clock.monotonic() - started}")
+    return
+  }
+
+  panic("the adjournment wasn't refused")
+}
+
 fn main() {
   adjournment.session(() => {
     ten_a_day()
@@ -125,5 +144,6 @@ fn main() {
     away_for_years()
     before_fixed("before fixed hearings", limit: none)
     before_fixed("ten a day, before fixed hearings", limit: 10)
+    too_many_together()
   })
 }
