@@ -1,3 +1,4 @@
+import ../dates { march }
 import ./output { FakeOutput }
 
 import system { FakeLog, FakeStdout }
@@ -25,9 +26,9 @@ test "a letter only counts as sent if it could be written" with Stdout, Console 
   Console.room = each<Size?>(0, 20, none)
   adjournment.session(() => {
     var court = Court.new(Calendar.new([:friday], holidays: []), notice_days: 14)
-    verdict = court.add_hearing("Verdict", day("2027-03-01"))
+    verdict = court.add_hearing("Verdict", march(1))
     court.join(court.add_party("Ann Hale", notice => send_letter("4 Mill Lane", notice)), verdict)
-    outcome = court.adjourn(verdict, day("2027-03-19"), today: day("2027-03-01"))
+    outcome = court.adjourn(verdict, march(19), today: march(1))
     expect (outcome is :all_sent(_)) == (Console.lines().size == 1)
   })
 }
