@@ -321,7 +321,7 @@ Dates:
 - The adjourned hearing lands on the clerk's date. No call but `adjourn` moves a hearing.
 - Every linked hearing follows its predecessor by at least the gap, at all times. No link is dropped or shortened, and `link` accepts any two different hearings whose dates keep the gap.
 - With no limit, an adjournment is only refused if no dates could keep those rules without moving a fixed hearing. No hearing is put off for longer than the rules force.
-- With a limit or without, the calendar is only given as the reason if no dates could keep those rules. `:no_day_within_limit` gives the Court's limit, and is only the reason if the adjournment would succeed with none.
+- With a limit or without, the calendar is only given as the reason if no dates could keep those rules without moving a fixed hearing. `:no_day_within_limit` gives the Court's limit, and is only the reason if the adjournment would succeed with none.
 - A refused adjournment changes nothing and sends nothing. A clerk's date that fails a check is refused, with the first one that it fails.
 - A party who's named as `:cannot_attend` is marked on that day, and is a party to the hearing or to one that moves together with it.
 - `next_date` returns the earliest date from its start that passes the checks on a clerk's date, or none if none does. It only refuses an unknown hearing.
@@ -355,7 +355,7 @@ Every id that the package stores finds its hearing or party. No party is dropped
 Under a daily limit:
 - The steps that choose the dates aren't proved. Their answer is checked on every call, before anything moves, and one that failed would panic. The check is proved.
 - It checks the rules above on where a hearing lands, on gaps and on fixed hearings, and that no day that a hearing moves to then holds more than the limit.
-- The rest is only tested: that a hearing only moves if it has to, which day it gets, and whether a day has room. So it isn't proved that a refusal for want of room, or for a dependent hearing, is needed, or that `next_date` judges room rightly.
+- The rest is only tested: that a hearing only moves if it has to, which day it gets, and whether a day has room. So it isn't proved that a refusal for want of room, for the limit or for a fixed dependent is needed, or that `next_date` judges room rightly.
 
 ## Where the proofs stop
 - They count a notice as delivered if its notifier returns without failing. So a party can still get a notice twice, if a notifier fails after its message has gone out.
