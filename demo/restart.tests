@@ -66,6 +66,22 @@ test "whatever fails in an adjournment, everyone is told of it if it was saved, 
   expect Set.of(letters()) == if is_saved { Set.of(all_letters) } else { Set() }
 }
 
+test "a start tells nobody of a move that a power loss could still undo" {
+  save(first_records())
+  var moved = first_records()
+  moved.dates = Map.of_pairs([("Trial", march(22)), ("Sentencing", march(29))])
+
+  // A crash just before a save's last step leaves the new file in place, with its name not synced.
+  io.save("draft.json", json.encode(moved))
+  io.rename("draft.json", "listing.json", durable: false)
+
+  // The disk is full, so no later save makes up for that.
+  Disk.free_bytes = 0
+  restart_on(2)
+  Disk.restart(each(0..9))
+  expect letters() == all_letters and load().dates == moved.dates
+}
+
 test "a crash repeats only the notice that was being sent" {
   save(first_records())
   simulate(only: [:crash], () => sim.with_crashes(() => {
