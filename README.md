@@ -108,7 +108,7 @@ To lose no notice, even in a crash partway through an adjournment:
 1. **When a party joins a hearing,** save their `known_date` with the join, even if nothing is owed. If they rejoined a rebuilt Court with no date, they'd be taken to know of every move.
 2. **Before `adjourn`,** save the new dates that `preview` returns, all in one write, and change nothing in between. If you saved them afterward, a crash could leave a party told of a move that your records don't have. If that write fails, don't adjourn, and rebuild from the records, since it may still have been saved.
 3. **After a notice has gone out,** and never before, save its `new_date` as that party's last date. The notifier is the best place. You can instead save each `known_date` when `adjourn` or `resend` returns, but then a crash repeats all that the call had sent.
-4. **At each start,** lock the records, rebuild the Court with its marked days, limit and fixed hearings, join each party with their saved date, and call `resend`. It reports any notice that has become too late.
+4. **At each start,** lock the records, and sync them if a crash could have cut a save short. Then rebuild the Court with its marked days, limit and fixed hearings, join each party with their saved date, and call `resend`. It reports any notice that has become too late.
 
 A crash between sending a notice and saving that date repeats that one notice, since nothing says that it went. To rule that out too, do both in one transaction, or have whatever sends it drop repeats of the same party, hearing and new date.
 
@@ -190,6 +190,9 @@ fn Listing.find_or_add_party(edit self, name: Str, unreachable: Text? = none) ->
 // Rebuilds the Court from the records, and sends what's still owed.
 fn Listing.start(today: Date, unreachable: Text? = none) -> Listing {
   lock = lock_records()
+
+  // After a crash in a save, a power loss could still undo it, though its notices had gone out.
+  io.sync_parent("listing.json")
   records = load()
   calendar = Calendar.new([:monday, :tuesday, :wednesday, :thursday, :friday], holidays: [])
   var listing = Listing { lock, court: Court.new(calendar, notice_days: 14) }

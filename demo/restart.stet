@@ -73,6 +73,9 @@ fn Listing.find_or_add_party(edit self, name: Str, unreachable: Text? = none) ->
 // Rebuilds the Court from the records, and sends what's still owed.
 fn Listing.start(today: Date, unreachable: Text? = none) -> Listing {
   lock = lock_records()
+
+  // After a crash in a save, a power loss could still undo it, though its notices had gone out.
+  io.sync_parent("listing.json")
   records = load()
   calendar = Calendar.new([:monday, :tuesday, :wednesday, :thursday, :friday], holidays: [])
   var listing = Listing { lock, court: Court.new(calendar, notice_days: 14) }
