@@ -1,6 +1,5 @@
 import ./absences { Absences, Span }
-import ./calendar { Calendar }
-import ./dates { march }
+import ./dates { march, working_week }
 import ./notices { Parties }
 import ./schedule { Hearing }
 
@@ -20,7 +19,7 @@ fn passes(moves: [(Int, Int)]) -> Bool {
   parties.join(party, ids[1], march(15))
   absences.mark(party, Span { first: march(25), last: march(25) })
 
-  calendar = Calendar.new([:monday, :tuesday, :wednesday, :thursday, :friday], holidays: [])
+  calendar = working_week()
   keeps_the_rules(
     Adjournment {
       schedule,

@@ -1,8 +1,4 @@
-import ./dates { last_date, march }
-
-fn working_week(holidays: [Date]) -> Calendar {
-  Calendar.new([:monday, :tuesday, :wednesday, :thursday, :friday], holidays)
-}
+import ./dates { last_date, march, working_week }
 
 test "each weekday names its own day" {
   position = each(0..7)
@@ -13,8 +9,8 @@ test "each weekday names its own day" {
 }
 
 test "a court day is its own first court day" {
-  expect working_week([]).first_court_day(march(1), 0) == march(1)
-  expect working_week([]).first_court_day(march(1), 4) == march(5)
+  expect working_week().first_court_day(march(1), 0) == march(1)
+  expect working_week().first_court_day(march(1), 4) == march(5)
 }
 
 test "the search passes over weekends and holidays" {
@@ -28,6 +24,6 @@ test "a court can sit on listed dates, unless they are holidays" {
 
 test "there may be no court day left" {
   expect working_week([last_date]).first_court_day(last_date, 0) is none
-  expect working_week([]).first_court_day(march(1), Int.max_value()) is none
+  expect working_week().first_court_day(march(1), Int.max_value()) is none
   expect Calendar.new([], holidays: []).first_court_day(march(1), 0) is none
 }

@@ -1,9 +1,5 @@
-import ./dates { march }
+import ./dates { day_in_march, march, working_week }
 import ./schedule { Hearing }
-
-fn working_week(holidays: [Date] = []) -> Calendar {
-  Calendar.new([:monday, :tuesday, :wednesday, :thursday, :friday], holidays)
-}
 
 // Lists a hearing on each of `days` in March, adjourns the first to `day`, and returns the day that
 // each ends up on. A link is the positions of a predecessor and its dependent, and then their gap.
@@ -25,7 +21,7 @@ fn days_after(days: [Int], links: [(Int, Int, Int)], day: Int, calendar: Calenda
     date: march(day),
   })
 
-  ids.map(id => days_between(march(0), new_dates.get(id) else schedule.hearings.at(id).date))
+  ids.map(id => day_in_march(new_dates.get(id) else schedule.hearings.at(id).date))
 }
 
 test "a chain moves onto court days" {
