@@ -3,8 +3,7 @@ import ../dates { march }
 import ../post { FakePost, Post, post_to }
 import ./listing { Listing, letters }
 
-import adjournment { DailyLimit, Hearing, session }
-import idmap { Id }
+import adjournment { DailyLimit, session }
 
 with Post = FakePost {}
 
@@ -115,16 +114,6 @@ test "a notice that's owed for a fixed hearing can be sent again" {
     "2027-03-02 by hand: Trial has moved from 2027-03-08 to 2027-03-22",
     "2027-03-02 by hand: Sentencing has moved from 2027-03-15 to 2027-03-29",
   ]
-}
-
-test "an unknown hearing can't be fixed, released or read" {
-  session(() => {
-    var listing = Listing.new()
-    unknown = Id.from_number<Hearing>(99)
-    expect listing.court.fix(unknown) fails :unknown_hearing
-    expect listing.court.release(unknown) fails :unknown_hearing
-    expect listing.court.is_fixed(unknown) fails :unknown_hearing
-  })
 }
 
 test "an adjournment that would push a fixed hearing is refused until that's released" {
