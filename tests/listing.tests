@@ -92,6 +92,14 @@ pub fn Listing.day_of(self, hearing: HearingId) -> Int {
   day_in_march(listed.date)
 }
 
+// The last date that `party` was given for Trial.
+pub fn Listing.known_date(self, party: PartyId) -> Date? { @court.known_date(@trial, party) }
+
+// Returns why `party` can't join Trial as someone who was last given `day`, or none if they can.
+pub fn Listing.join_refusal(edit self, party: PartyId, day: Int) -> Refusal? {
+  refusal_of(() => @court.join(party, @trial, march(day)))
+}
+
 // The next day that Trial could be adjourned to.
 pub fn Listing.next_day(self, start: Int) -> Int? {
   @court.next_date(@trial, march(start), @today).map(day_in_march)

@@ -36,3 +36,12 @@ test "an unknown hearing's next date is refused" {
     expect listing.court.next_date(unknown, march(2), today: march(1)) fails :unknown_hearing
   })
 }
+
+test "an unknown id is refused before a wrong date" {
+  session(() => {
+    var listing = Listing.new()
+    (party, hearing) = (Id.from_number<Party>(99), Id.from_number<Hearing>(99))
+    expect listing.court.join(party, listing.trial, march(23)) fails :unknown_party
+    expect listing.court.join(listing.defence, hearing, march(23)) fails :unknown_hearing
+  })
+}
