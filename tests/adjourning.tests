@@ -1,11 +1,49 @@
 // The clerk's date is checked, and the hearings that follow it move onto court days.
-import ../dates { last_date, march }
+import ../dates { day_in_march, last_date, march, working_week }
 import ../post { FakePost, Post }
 import ./listing { Listing }
 
-import adjournment { session }
+import adjournment { Move, Refusal, session }
 
 with Post = FakePost {}
+
+test "an adjournment makes the moves that its preview showed" {
+  session(() => {
+    var listing = Listing.new(working_week(holidays: [march(29)]))
+    moves = listing.court.preview(listing.trial, march(22), today: march(8))
+    expect moves == [
+      Move { hearing: listing.trial, old_date: march(8), new_date: march(22) },
+      Move { hearing: listing.sentencing, old_date: march(15), new_date: march(30) },
+    ]
+
+    expect listing.has_moved_or_sent_nothing()
+    expect listing.court.adjourn(listing.trial, march(22), today: march(8)) == :all_sent(moves)
+    expect listing.day_of(listing.trial) == 22 and listing.day_of(listing.sentencing) == 30
+  })
+}
+
+test "a date that breaks a rule is refused, and nothing moves or is sent" {
+  (day, today, refusal) = each(
+    (5, -20, Refusal.not_later(march(8))),
+    (8, -20, Refusal.not_later(march(8))),
+    (27, 8, Refusal.not_a_court_day),
+    (29, 8, Refusal.not_a_court_day),
+    (22, 9, Refusal.too_little_notice(14)),
+    (22, 50, Refusal.too_little_notice(14)),
+  )
+
+  session(() => {
+    var listing = Listing.new(working_week(holidays: [march(29)]), today: march(today))
+    expect listing.refusal(listing.trial, day) == refusal
+  })
+}
+
+test "nothing moves or is sent if a dependent hearing has nowhere to go" {
+  session(() => {
+    var listing = Listing.new(today: march(8))
+    expect listing.refusal(listing.trial, day_in_march(last_date)) is :no_court_day(_)
+  })
+}
 
 test "there's no next date once the dates run out" {
   session(() => {

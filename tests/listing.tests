@@ -107,7 +107,7 @@ pub fn Listing.next_day(self, start: Int) -> Int? {
 
 // Adjourns a hearing as its preview said, with every notice sent. Returns each hearing that moved,
 // with its new day.
-pub fn Listing.adjourn(edit self, hearing: HearingId, day: Int) -> ignorable List<(Text, Int)> {
+pub fn Listing.adjourn(edit self, hearing: HearingId, day: Int) -> List<(Text, Int)> {
   moves = @court.preview(hearing, march(day), @today)
   expect @court.adjourn(hearing, march(day), @today) == :all_sent(moves)
   titles_and_days(@court, moves)

@@ -8,6 +8,19 @@ import idmap { Id }
 
 with Post = FakePost {}
 
+test "unknown ids are refused" {
+  session(() => {
+    var listing = Listing.new()
+    unknown = Id.from_number<Hearing>(99)
+    expect listing.court.hearing(unknown) is none
+    expect listing.court.preview(unknown, march(22), today: march(8)) fails :unknown_hearing
+    expect listing.court.adjourn(unknown, march(22), today: march(8)) fails :unknown_hearing
+    expect listing.court.join(listing.defence, unknown) fails :unknown_hearing
+    expect listing.court.join(Id.from_number<Party>(99), listing.trial) fails :unknown_party
+    expect listing.court.set_notifier(Id.from_number<Party>(99), _ => {}) fails :unknown_party
+  })
+}
+
 test "an unknown party is refused, and then a span that ends before it starts" {
   session(() => {
     var listing = Listing.new()
