@@ -149,6 +149,18 @@ test "records that name a hearing with no date are refused" {
   }
 }
 
+test "records that are cut short are refused and left alone, and open once they're whole" {
+  save(first_records())
+  whole = io.read("listing.json")
+  io.save("listing.json", whole[..40])
+  expect restart_on(1) fails json.Error(_)
+  expect printed().is_empty() and io.read("listing.json") == whole[..40]
+
+  io.save("listing.json", whole)
+  start_and_adjourn()
+  expect printed() == all_letters
+}
+
 test "marked days and the limit outlast a restart, even for a party with no hearing yet" {
   limit = each<DailyLimit?>(none, 2)
   expect main() == 0

@@ -1,9 +1,10 @@
 // The clerk's date is checked, and the hearings that follow it move onto court days.
 import ../dates { day_in_march, last_date, march, working_week }
 import ../post { FakePost, Post }
-import ./listing { Listing }
+import ./listing { Listing, letters }
 
 import adjournment { Move, Refusal, session }
+import time { Date }
 
 with Post = FakePost {}
 
@@ -53,4 +54,45 @@ test "there's no next date once the dates run out" {
     _ = listing.court.mark_days(listing.defence, march(1), last_date)
     expect listing.next_day(2) is none
   })
+}
+
+test "with 0 days of notice, a hearing can be adjourned to today, but to no earlier day" {
+  session(() => {
+    var listing = Listing.new(notice_days: 0, today: march(10))
+    expect listing.refusal(listing.trial, 9) == :too_little_notice(0)
+    expect listing.adjourn(listing.trial, 10) == [("Trial", 10), ("Sentencing", 17)]
+  })
+
+  expect letters() == [
+    "2027-03-10 Defence: Trial has moved from 2027-03-08 to 2027-03-10",
+    "2027-03-10 Defence: Sentencing has moved from 2027-03-15 to 2027-03-17",
+    "2027-03-10 Probation: Sentencing has moved from 2027-03-15 to 2027-03-17",
+  ]
+}
+
+test "a dependent hearing can take an extra sitting day, unless that's a holiday too" {
+  is_holiday = each(false, true)
+  holidays: List<Date> = if is_holiday { [march(27)] } else { [] }
+  session(() => {
+    var listing = Listing.new(working_week(holidays, sitting_dates: [march(27)]))
+    costs = listing.add_after(listing.trial, gap: 5, "Costs", 15)
+    expect listing.adjourn(listing.trial, 22).size == 3
+    expect listing.day_of(costs) == if is_holiday { 29 } else { 27 }
+    expect listing.day_of(listing.sentencing) == 29
+  })
+}
+
+test "a dependent hearing can land on a leap day" {
+  tuesday = day_in_march(Date { year: 2028, month: 2, day: 22 })
+  session(() => {
+    var listing = Listing.new()
+    expect listing.adjourn(listing.trial, tuesday)
+      == [("Trial", tuesday), ("Sentencing", tuesday + 7)]
+  })
+
+  expect letters() == [
+    "2027-03-01 Defence: Trial has moved from 2027-03-08 to 2028-02-22",
+    "2027-03-01 Defence: Sentencing has moved from 2027-03-15 to 2028-02-29",
+    "2027-03-01 Probation: Sentencing has moved from 2027-03-15 to 2028-02-29",
+  ]
 }

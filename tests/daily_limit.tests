@@ -36,6 +36,19 @@ test "the clerk's date needs room, which a hearing that leaves it makes" {
   })
 }
 
+test "a hearing stays on a day that's over the limit until its gap is broken" {
+  session(() => {
+    var listing = Listing.new()
+    listing.court.set_daily_limit(1)
+    review = listing.add_after(listing.sentencing, gap: 7, "Review", 36)
+    mention = listing.add("Mention", 36)
+    expect listing.adjourn(listing.trial, 22) == [("Trial", 22), ("Sentencing", 29)]
+    expect listing.day_of(review) == 36 and listing.day_of(mention) == 36
+    expect listing.adjourn(listing.trial, 23) == [("Trial", 23), ("Sentencing", 30), ("Review", 37)]
+    expect listing.day_of(mention) == 36
+  })
+}
+
 test "places go by old date and then by title, whatever the order of recording" {
   hearings: List<(Text, Int)> = [
     ("Trial", 8),
@@ -58,6 +71,16 @@ test "places go by old date and then by title, whatever the order of recording" 
       court.adjourn(ids["Trial"], march(22), today: march(1)) else panic("nobody is owed a notice")
     expect titles_and_days(court, moves)
       == [("Trial", 22), ("Costs", 29), ("Sentencing", 30), ("Appeal", 30), ("Review", 37)]
+  })
+}
+
+test "titles sort by their bytes, so a capital letter goes first" {
+  session(() => {
+    var listing = Listing.new()
+    listing.court.set_daily_limit(1)
+    for title in ["appeal", "Zoning"] { listing.add_after(listing.trial, gap: 7, title, 15) }
+    expect listing.adjourn(listing.trial, 22)
+      == [("Trial", 22), ("Sentencing", 29), ("Zoning", 30), ("appeal", 31)]
   })
 }
 

@@ -39,6 +39,20 @@ test "the limit is blamed if another hearing takes the only day that one could h
   })
 }
 
+test "the limit is blamed if a dependent hearing's only day is full, even for the next date" {
+  session(() => {
+    var listing = Listing.new(Calendar.new([], holidays: [], sitting_dates: [march(22), march(29)]))
+    listing.court.set_daily_limit(1)
+    listing.add("Mention", 29)
+    expect listing.next_day(2) == 22
+    expect listing.refusal(listing.trial, 22)
+      == :no_day_within_limit(Hearing { title: "Sentencing", date: march(15) }, 1)
+
+    listing.court.set_daily_limit(2)
+    expect listing.adjourn(listing.trial, 22) == [("Trial", 22), ("Sentencing", 29)]
+  })
+}
+
 test "the calendar is blamed if it would have no day even with no limit" {
   session(() => {
     var listing = Listing.new(three_days())
