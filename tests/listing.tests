@@ -127,19 +127,30 @@ pub fn Listing.adjourn_with_unsent(
   unsent
 }
 
-// Returns why a hearing can't be adjourned to `day`, which its preview has to say too. Nothing may
-// have moved or been sent.
+// Returns why a hearing can't be adjourned to `day`. Nothing may have moved or been sent.
 pub fn Listing.refusal(edit self, hearing: HearingId, day: Int) -> Refusal {
-  previewed = refusal_of(() => { _ = @court.preview(hearing, march(day), @today) })
-  refusal = refusal_of(() => { _ = @court.adjourn(hearing, march(day), @today) })
-    else panic("the adjournment wasn't refused")
-  expect previewed == refusal and @has_moved_or_sent_nothing()
+  refusal = adjournment_refusal(edit @court, hearing, march(day), @today)
+  expect @has_moved_or_sent_nothing()
   refusal
 }
 
 // Every hearing is where it was recorded, and no notifier has so much as tried to send a letter.
 pub fn Listing.has_moved_or_sent_nothing(self) -> Bool {
   @first_days.all(((hearing, day)) => @day_of(hearing) == day) and Post.send.calls.is_empty()
+}
+
+// Returns why `adjourn` is refused, which `preview` has to say too.
+pub fn adjournment_refusal(
+  edit court: Court,
+  hearing: HearingId,
+  date: Date,
+  today: Date,
+) -> Refusal {
+  previewed = refusal_of(() => { _ = court.preview(hearing, date, today) })
+  refusal = refusal_of(() => { _ = court.adjourn(hearing, date, today) })
+    else panic("the adjournment wasn't refused")
+  expect previewed == refusal
+  refusal
 }
 
 pub fn refusal_of(call: fn() fails Refusal) -> Refusal? {

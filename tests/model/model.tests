@@ -3,7 +3,7 @@
 import ../../dates { last_date, march }
 import ../../post { panic_reason }
 
-import adjournment { Hearing, Obstacle, Refusal }
+import adjournment { Hearing, HearingId, Obstacle, PartyId, Refusal }
 import time { Date, days_between }
 
 // The ranges are small so that links, dates and parties often overlap.
@@ -35,6 +35,16 @@ pub data Setup {
 
 // A hearing, a party, the old day and the new day.
 pub type Letter = (Int, Int, Int, Int)
+
+// The Court's id for each number, which the model only needs in order to word a refusal.
+pub data Ids { hearings: List<HearingId>, parties: List<PartyId> }
+
+// What an adjournment should do. If several hearings or parties are in its way, the Court may name
+// any of them, so a refusal lists each reason that would be right.
+pub type Verdict =
+  | succeeds(days: List<Int>)
+  | refused(reasons: List<Refusal>)
+  | refused_as_with_no_limit(reasons: List<Refusal>)
 
 pub data Model {
   setup: Setup,
@@ -83,7 +93,7 @@ pub fn Model.hearing(self, number: Int) -> Hearing {
   Hearing { title: "{number}", date: @setup.date(@days[number]) }
 }
 
-pub fn Model.date_refusal(self, hearing: Int, day: Int) -> Refusal? {
+fn Model.date_refusal(self, hearing: Int, day: Int) -> Refusal? {
   if day <= @days[hearing] { return :not_later(@hearing(hearing).date) }
   if not @is_court_day(day) { return :not_a_court_day }
   if day - @today < @setup.notice_days { return :too_little_notice(@setup.notice_days) }
@@ -101,34 +111,34 @@ fn Model.followers(self, hearing: Int) -> Set<Int> {
   found
 }
 
-pub fn Model.circle(self, hearing: Int) -> List<Int> {
+fn Model.circle(self, hearing: Int) -> List<Int> {
   @followers(hearing).keys().filter(other => @followers(other).has(hearing))
 }
 
 // The hearing itself if it's fixed, or else the fixed hearings that would have to go with it.
-pub fn Model.holding(self, hearing: Int) -> List<Int> {
+fn Model.holding(self, hearing: Int) -> List<Int> {
   if @fixed.has(hearing) { [hearing] } else { @circle(hearing).filter(it => @fixed.has(it)) }
 }
 
 // A link can't push a fixed hearing. It can only be broken, which refuses the adjournment.
-pub fn Model.without_links_to_fixed(self) -> Model {
+fn Model.without_links_to_fixed(self) -> Model {
   Model { ..self, links: @links.filter(link => not @fixed.has(link.dependent)) }
 }
 
 // The fixed hearings whose gaps `days` would break.
-pub fn Model.in_the_way(self, days: [Int]) -> List<Int> {
+fn Model.in_the_way(self, days: [Int]) -> List<Int> {
   @links
     .filter(link => @fixed.has(link.dependent) and breaks(days, link))
     .map(link => link.dependent)
 }
 
 // The hearings that `days` leaves with no day.
-pub fn Model.stranded(self, days: [Int]) -> List<Int> {
+fn Model.stranded(self, days: [Int]) -> List<Int> {
   @numbers().filter(number => days[number] == no_day or @setup.is_past_the_end(days[number]))
 }
 
 // The parties to `hearings` who can't attend on `day`.
-pub fn Model.absent(self, hearings: [Int], day: Int) -> List<Int> {
+fn Model.absent(self, hearings: [Int], day: Int) -> List<Int> {
   @hearings_and_parties.keys()
     .filter(
       ((hearing, party)) => hearings.has(hearing) and @parties_and_marked_days.has((party, day))
@@ -166,7 +176,7 @@ pub fn Model.join_with_date(edit self, party: Int, hearing: Int, day: Int) -> Re
 
 // Moves one hearing by one usable day at a time, until no link is broken. One that has no such day
 // left ends up past the end of the calendar.
-pub fn Model.days_after(self, hearing: Int, day: Int) -> List<Int> {
+fn Model.days_after(self, hearing: Int, day: Int) -> List<Int> {
   if @limit is some(limit) { return @days_within(limit, hearing, day) }
   var days = copy @days
   days[hearing] = day
@@ -198,7 +208,7 @@ fn breaks(days: [Int], link: Link) -> Bool {
 }
 
 // Returns `places` with the hearing's circle on `day`, or none if that would break any rule.
-pub fn Model.place(
+fn Model.place(
   self,
   take places: Map<Int, Int>,
   hearing: Int,
@@ -234,6 +244,40 @@ fn Model.days_within(self, limit: Int, hearing: Int, clerks_day: Int) -> List<In
     }
   }
 }
+
+// The refusals are in order, and the first that applies is given.
+pub fn Model.verdict(self, hearing: Int, day: Int, ids: Ids) -> Verdict {
+  holding = @holding(hearing)
+  if not holding.is_empty() { return :refused(holding.map(number => ids.fixed(number))) }
+  if @date_refusal(hearing, day) is some(refusal) { return :refused([refusal]) }
+
+  absent = @absent(@circle(hearing), day)
+  if not absent.is_empty() {
+    return :refused(absent.map(party => ids.cannot_attend(party)))
+  }
+
+  pushing = @without_links_to_fixed()
+  if @limit is some(limit) and pushing.place(Map(), hearing, day, limit) is none {
+    return :refused([Refusal.no_room(limit)])
+  }
+
+  days = pushing.days_after(hearing, day)
+  stranded = @stranded(days)
+  if @limit is some(limit) and not stranded.is_empty() {
+    if Model { ..self, limit: none }.verdict(hearing, day, ids) is :refused(reasons) {
+      return :refused_as_with_no_limit(reasons)
+    }
+
+    return :refused(stranded.map(number => Refusal.no_day_within_limit(@hearing(number), limit)))
+  }
+
+  reasons = stranded.map(number => Refusal.no_court_day(@hearing(number)))
+    + @in_the_way(days).map(number => ids.fixed(number))
+  if reasons.is_empty() { :succeeds(days) } else { :refused(reasons) }
+}
+
+fn Ids.fixed(self, hearing: Int) -> Refusal { :fixed(@hearings[hearing], "{hearing}") }
+fn Ids.cannot_attend(self, party: Int) -> Refusal { :cannot_attend(@parties[party], "{party}") }
 
 fn Model.accepts(self, hearing: Int, day: Int) -> Bool {
   @date_refusal(hearing, day) is none

@@ -1,10 +1,10 @@
 // Takes a Court and the model through the same steps, and compares them after each.
 import ../../post { FakePost, Post, post_to }
-import ../listing { refusal_of }
-import ./model { Day, FewDays, Letter, Link, Model, PartyNumber, Setup, SmallLimit }
+import ../listing { adjournment_refusal, refusal_of }
+import ./model { Day, FewDays, Ids, Letter, Link, Model, PartyNumber, Setup, SmallLimit }
 
 import adjournment {
-  Calendar, Court, HearingId, Notice, Obstacle, PartyId, Refusal, Unsent, Weekday, session,
+  Calendar, Court, HearingId, Move, Notice, Obstacle, PartyId, Refusal, Unsent, Weekday, session,
 }
 import sim
 import time { days_between }
@@ -200,74 +200,38 @@ fn numbers_below(count: Size, is_reversed: Bool) -> List<Int> {
   List.filled_by(count, at => if is_reversed { count - 1 - at } else { at })
 }
 
-// If several hearings have no court day left or are fixed, the refusal may name any of them.
-fn Pair.obstacles(self, days: [Int]) -> List<Refusal> {
-  @model.stranded(days).map(number => Refusal.no_court_day(@model.hearing(number)))
-    + @model.in_the_way(days).map(number => Refusal.fixed(@hearings[number], "{number}"))
+fn Pair.adjourn(edit self, hearing: Int, day: Int) {
+  verdict = @model.verdict(hearing, day, Ids { hearings: @hearings, parties: @parties })
+  if @model.would_spare_the_fixed(hearing, day) is some(days) { expect verdict == :succeeds(days) }
+  match verdict {
+    :succeeds(days) => @expect_moves(hearing, day, days)
+    :refused(reasons) => expect reasons.has(@refusal(hearing, day))
+    :refused_as_with_no_limit(reasons) => {
+      refusal = @refusal(hearing, day)
+      expect reasons.has(refusal) and @refusal_with_no_limit(hearing, day) == refusal
+    }
+  }
 }
 
-fn Pair.adjourn(edit self, hearing: Int, day: Int) {
+// Returns why the court refuses an adjournment, which its preview has to say too.
+fn Pair.refusal(edit self, hearing: Int, day: Int) -> Refusal {
+  setup = @model.setup
+  adjournment_refusal(edit @court, @hearings[hearing], setup.date(day), setup.date(@model.today))
+}
+
+// Lifts the court's limit for just long enough to ask.
+fn Pair.refusal_with_no_limit(edit self, hearing: Int, day: Int) -> Refusal {
+  @court.set_daily_limit(none)
+  refusal = @refusal(hearing, day)
+  @court.set_daily_limit(@model.limit)
+  refusal
+}
+
+// Adjourns a hearing in both, which has to leave the hearings on `days`.
+fn Pair.expect_moves(edit self, hearing: Int, day: Int, days: List<Int>) {
   id = @hearings[hearing]
   date = @model.setup.date(day)
   today = @model.setup.date(@model.today)
-  preview_refusal = refusal_of(() => { _ = @court.preview(id, date, today) })
-  pushing = @model.without_links_to_fixed()
-  if @model.would_spare_the_fixed(hearing, day) is some(days) {
-    expect preview_refusal is none and pushing.days_after(hearing, day) == days
-  }
-
-  holding = @model.holding(hearing)
-  if not holding.is_empty() {
-    expect holding.any(number => preview_refusal == Refusal.fixed(@hearings[number], "{number}"))
-    expect refusal_of(() => { _ = @court.adjourn(id, date, today) }) == preview_refusal
-    return
-  }
-
-  if @model.date_refusal(hearing, day) is some(refusal) {
-    expect preview_refusal == refusal
-    expect refusal_of(() => { _ = @court.adjourn(id, date, today) }) == refusal
-    return
-  }
-
-  // If several parties can't attend, the refusal may name any of them.
-  absent = @model.absent(@model.circle(hearing), day)
-  if not absent.is_empty() {
-    expect absent.any(party => preview_refusal == Refusal.cannot_attend(@parties[party], "{party}"))
-    expect refusal_of(() => { _ = @court.adjourn(id, date, today) }) == preview_refusal
-    return
-  }
-
-  if @model.limit is some(limit) and pushing.place(Map(), hearing, day, limit) is none {
-    expect preview_refusal == Refusal.no_room(limit)
-    expect refusal_of(() => { _ = @court.adjourn(id, date, today) }) == preview_refusal
-    return
-  }
-
-  days = pushing.days_after(hearing, day)
-  obstacles = @obstacles(days)
-  if not obstacles.is_empty() {
-    stranded = @model.stranded(days)
-    if @model.limit is some(limit) and not stranded.is_empty() {
-      unlimited = Model { ..pushing, limit: none }
-      obstacles_with_no_limit = @obstacles(unlimited.days_after(hearing, day))
-      if obstacles_with_no_limit.is_empty() {
-        expect stranded.any(
-          number => preview_refusal == Refusal.no_day_within_limit(@model.hearing(number), limit)
-        )
-      } else {
-        expect obstacles_with_no_limit.any(refusal => preview_refusal == refusal)
-        @court.set_daily_limit(none)
-        expect refusal_of(() => { _ = @court.preview(id, date, today) }) == preview_refusal
-        @court.set_daily_limit(limit)
-      }
-    } else {
-      expect obstacles.any(refusal => preview_refusal == refusal)
-    }
-
-    expect refusal_of(() => { _ = @court.adjourn(id, date, today) }) == preview_refusal
-    return
-  }
-
   @model.expect_rules_kept(hearing, days)
   old_days = copy @model.days
   moved = @model.move_to(days)
@@ -284,7 +248,7 @@ fn Pair.adjourn(edit self, hearing: Int, day: Int) {
   expect previewed == moves
   expect moves.size == moved.size and moves.map(move => move.new_date).is_sorted()
   for number in moved {
-    expect moves.has(adjournment.Move {
+    expect moves.has(Move {
       hearing: @hearings[number],
       old_date: @model.setup.date(old_days[number]),
       new_date: @model.hearing(number).date,
