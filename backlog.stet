@@ -19,27 +19,30 @@ pub type DailyLimit = Int where it >= 1
 // A hearing is left with no day. A Backlog can't tell whether the limit is to blame for that.
 pub data Unplaced { hearing: Hearing }
 
-// One hearing, or several that move together. `first` is the one whose turn they all take.
-type Group {
+// Hearings that move together. Most circles have just one. `first` is the one whose turn they all
+// take.
+type Circle {
   first: Hearing,
   hearings: List<HearingId>,
   parties: List<PartyId>,
   dependents: List<(Turn, Days)> = [],
 }
 
-// A group's position in the order that places are given out.
+// A circle's position in the order that places are given out.
 type Turn = Size
 
-// `earliest` is the group's old date, or later if the links that are settled so far force that.
+type Circles { in_turn: List<Circle> }
+
+// `earliest` is the circle's old date, or later if the links that are settled so far force that.
 type Wait { open_links: Int = 0, earliest: Date }
 
 pub type Backlog {
   limit: DailyLimit,
-  groups: List<Group>,
+  circles: Circles,
   adjourned: Turn,
   places_taken: Map<Date, Size>,
 
-  // A group is blocked while one that it follows has no place. If it then has to move, it's
+  // A circle is blocked while one that it follows has no place. If it then has to move, it's
   // upcoming until the first day that it could take, and due from that day on.
   blocked: Map<Turn, Wait>,
   upcoming: Map<Date, List<Turn>> = Map(),
@@ -56,9 +59,9 @@ pub fn Backlog.new(
 ) -> Backlog {
   proved require schedule.hearings.has(hearing)
 
-  var groups = groups_in_turn(schedule, parties, hearing), turns = Map<HearingId, Turn>()
-  for turn, group in groups {
-    for id in group.hearings { turns[id] = turn }
+  var circles = Circles.new(schedule, parties, hearing), turns = Map<HearingId, Turn>()
+  for turn, circle in circles.in_turn {
+    for id in circle.hearings { turns[id] = turn }
   }
 
   var blocked = Map<Turn, Wait>()
@@ -67,8 +70,7 @@ pub fn Backlog.new(
       if schedule.fixed.has(dependent) { continue }
       dependent_turn = turn_of(turns, dependent)
       if dependent_turn == turn { continue }
-      edit group = groups.get(turn) else panic("each turn has a group")
-      group.dependents.push((dependent_turn, schedule.gaps.at(id, dependent)))
+      circles.at(turn).dependents.push((dependent_turn, schedule.gaps.at(id, dependent)))
       earliest = schedule.hearings.at(dependent).date
       blocked.get_or_insert(dependent_turn, Wait { earliest }).open_links += 1
     }
@@ -81,20 +83,27 @@ pub fn Backlog.new(
     }
   }
 
-  Backlog { limit, groups, adjourned: turn_of(turns, hearing), places_taken, blocked }
+  Backlog { limit, circles, adjourned: turn_of(turns, hearing), places_taken, blocked }
 }
 
-fn groups_in_turn(schedule: Schedule, parties: Parties, hearing: HearingId) -> List<Group> {
+// The circles of `hearing` and of all that it could push.
+fn Circles.new(schedule: Schedule, parties: Parties, hearing: HearingId) -> Circles {
   proved require schedule.hearings.has(hearing)
 
   var circles = circles_from(schedule, hearing)
   for edit circle in circles { circle.sort_with((a, b) => goes_before(schedule, a, b)) }
   circles.sort_with((a, b) => goes_before(schedule, first_of(a), first_of(b)))
-  circles.map(hearings => Group {
+  in_turn = circles.map(hearings => Circle {
     first: schedule.hearings.get(first_of(hearings)) else panic("a circle's hearings are listed"),
     hearings,
     parties: parties.of(hearings),
   })
+
+  Circles { in_turn }
+}
+
+fn Circles.at(self, turn: Turn) -> edit Circle {
+  @in_turn.get(turn) else panic("each turn has a circle")
 }
 
 // The earlier old date goes first, then the title that sorts first, then the one recorded first.
@@ -109,23 +118,23 @@ fn goes_before(schedule: Schedule, a: HearingId, b: HearingId) -> Bool {
 fn first_of(circle: [HearingId]) -> HearingId { circle.first() else panic("no circle is empty") }
 
 fn turn_of(turns: Map<HearingId, Turn>, id: HearingId) -> Turn {
-  turns.get(id) else panic("every hearing that could move is in a group")
+  turns.get(id) else panic("every hearing that could move is in a circle")
 }
 
 // Whether the adjourned hearing, with any that move together with it, can have a place on `day`.
-pub fn Backlog.has_room_on(self, day: Date) -> Bool {
-  @could_fit(@adjourned) and @fits(@adjourned, day)
+pub fn Backlog.has_room_for_adjourned(self, day: Date) -> Bool {
+  not @is_too_large(@adjourned) and @has_room_for(@adjourned, day)
 }
 
-// Whether they would have room on a day that was empty.
-pub fn Backlog.could_have_room(self) -> Bool {
-  claim every day: Date { result or not @has_room_on(day) }
+// Whether they're more than even an empty day could hold.
+pub fn Backlog.is_adjourned_too_large(self) -> Bool {
+  claim every day: Date { not (result and @has_room_for_adjourned(day)) }
 
-  @could_fit(@adjourned)
+  @is_too_large(@adjourned)
 }
 
 // Puts the adjourned hearing on the clerk's date, and fills each day from then on.
-pub fn Backlog.fill_days(take self, adjournment: Adjournment) -> NewDates fails Unplaced {
+pub fn Backlog.place_all(take self, adjournment: Adjournment) -> NewDates fails Unplaced {
   var day = adjournment.date
   @move(@adjourned, day)
   loop {
@@ -135,30 +144,30 @@ pub fn Backlog.fill_days(take self, adjournment: Adjournment) -> NewDates fails 
       for turn in turns { @due.push(turn, is_sooner) }
     }
 
-    if adjournment.calendar.is_court_day(day) { @fill(adjournment, day) }
+    if adjournment.calendar.is_court_day(day) { @offer_day(adjournment, day) }
     if @due.peek() is some(turn) {
-      day = @group(turn).date_after(day, 1)
+      day = @circles.at(turn).date_after(day, 1)
     } else if @upcoming.is_empty() {
       return @new_dates
     } else {
-      day = day.plus_days(1) else panic("an upcoming group has a later day")
+      day = day.plus_days(1) else panic("an upcoming circle has a later day")
     }
   }
 }
 
-// Offers `day` to each group that's due, in turn, until it's full.
-fn Backlog.fill(edit self, adjournment: Adjournment, day: Date) fails Unplaced {
+// Offers `day` to each circle that's due, in turn, until it's full.
+fn Backlog.offer_day(edit self, adjournment: Adjournment, day: Date) fails Unplaced {
   while @taken_on(day) < @limit and @due.pop(is_sooner) is some(turn) {
     decreases @blocked.size + @due.size
 
-    if adjournment.absences.among(@group(turn).parties, day) is some(absence) {
+    if adjournment.absences.among(@circles.at(turn).parties, day) is some(absence) {
       @put_off(turn, until_after: absence.until)
-    } else if @fits(turn, day) {
+    } else if @has_room_for(turn, day) {
       @move(turn, day)
-    } else if @could_fit(turn) {
-      @put_off(turn, until_after: day)
+    } else if @is_too_large(turn) {
+      fail Unplaced { hearing: @circles.at(turn).first }
     } else {
-      fail Unplaced { hearing: @group(turn).first }
+      @put_off(turn, until_after: day)
     }
   }
 }
@@ -166,21 +175,21 @@ fn Backlog.fill(edit self, adjournment: Adjournment, day: Date) fails Unplaced {
 fn Backlog.put_off(edit self, turn: Turn, until_after: Date) fails Unplaced {
   claim @blocked.size == old @blocked.size and @due.size == old @due.size
 
-  @upcoming.get_or_insert(@group(turn).date_after(until_after, 1), []).push(turn)
+  @upcoming.get_or_insert(@circles.at(turn).date_after(until_after, 1), []).push(turn)
 }
 
-// Whether `day` has room for this group, and for those that its coming would keep there. Only a gap
-// of 0 can do that.
-fn Backlog.fits(self, turn: Turn, day: Date) -> Bool {
+// Whether `day` has room for this circle, and for those that its coming would keep there. Only a
+// gap of 0 can do that.
+fn Backlog.has_room_for(self, turn: Turn, day: Date) -> Bool {
   var needing_room: List<Turn> = [turn], settled_links = Map<Turn, Int>()
   var room = @limit - @taken_on(day)
-  for at in 0..@groups.size {
-    group = @group(needing_room.get(at) else break)
-    if group.hearings.size > room { return false }
-    room -= group.hearings.size
-    for (dependent, gap) in group.dependents {
-      if gap > 0 or @group(dependent).first.date != day { continue }
-      wait = @blocked.get(dependent) else panic("a group is blocked until its links are settled")
+  for at in 0..@circles.in_turn.size {
+    circle = @circles.at(needing_room.get(at) else break)
+    if circle.hearings.size > room { return false }
+    room -= circle.hearings.size
+    for (dependent, gap) in circle.dependents {
+      if gap > 0 or @circles.at(dependent).first.date != day { continue }
+      wait = @blocked.get(dependent) else panic("a circle is blocked until its links are settled")
       settled_links.increment(dependent)
       if settled_links.get(dependent) == wait.open_links and wait.earliest == day {
         needing_room.push(dependent)
@@ -191,34 +200,34 @@ fn Backlog.fits(self, turn: Turn, day: Date) -> Bool {
   true
 }
 
-fn Backlog.could_fit(self, turn: Turn) -> Bool { @group(turn).hearings.size <= @limit }
+fn Backlog.is_too_large(self, turn: Turn) -> Bool { @circles.at(turn).hearings.size > @limit }
 
-// Moves a group to `day`. Each group that this unblocks keeps its own day, or joins the queue.
+// Moves a circle to `day`. Each circle that this unblocks keeps its own day, or joins the queue.
 fn Backlog.move(edit self, moved: Turn, day: Date) fails Unplaced {
   claim @blocked.size + @due.size <= old @blocked.size + old @due.size
 
-  for id in copy @group(moved).hearings { @new_dates[id] = day }
+  for id in copy @circles.at(moved).hearings { @new_dates[id] = day }
 
   var placed: List<(Turn, Date)> = [(moved, day)]
   while placed.pop() is some((turn, date)) {
     decreases @blocked.size + placed.size
 
-    group = @groups.get(turn) else panic("each turn has a group")
-    for _ in group.hearings { @places_taken.get_or_insert(date, 0) += 1 }
+    circle = @circles.at(turn)
+    for _ in circle.hearings { @places_taken.get_or_insert(date, 0) += 1 }
     spec unsettled = @blocked.size + placed.size
-    for (dependent, gap) in group.dependents {
+    for (dependent, gap) in circle.dependents {
       invariant @blocked.size + placed.size <= unsettled
 
-      after_gap = @group(dependent).date_after(date, gap)
+      after_gap = @circles.at(dependent).date_after(date, gap)
       edit wait =
-        @blocked.get(dependent) else panic("a group is blocked until its links are settled")
+        @blocked.get(dependent) else panic("a circle is blocked until its links are settled")
       wait.earliest = max(wait.earliest, after_gap)
       wait.open_links -= 1
       if wait.open_links > 0 { continue }
 
       earliest = wait.earliest
       _ = @blocked.swap_remove(dependent)
-      if earliest == @group(dependent).first.date {
+      if earliest == @circles.at(dependent).first.date {
         placed.push((dependent, earliest))
       } else if earliest == day {
         @due.push(dependent, is_sooner)
@@ -229,14 +238,10 @@ fn Backlog.move(edit self, moved: Turn, day: Date) fails Unplaced {
   }
 }
 
-fn Backlog.group(self, turn: Turn) -> read Group {
-  @groups.get(turn) else panic("each turn has a group")
-}
-
 fn Backlog.taken_on(self, day: Date) -> Size { @places_taken.get(day) else 0 }
 
-// Fails if the group would have to wait until after the last date that there is.
-fn Group.date_after(self, date: Date, days: Days) -> Date fails Unplaced {
+// Fails if the circle would have to wait until after the last date that there is.
+fn Circle.date_after(self, date: Date, days: Days) -> Date fails Unplaced {
   date.plus_days(days) else fail Unplaced { hearing: @first }
 }
 

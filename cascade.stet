@@ -70,8 +70,8 @@ pub fn Adjournment.plan(self, today: Date, notice_days: Days) -> NewDates {
 
   limit = @daily_limit else return reflow(self)
   backlog = Backlog.new(@schedule, @parties, @hearing, limit)
-  if not backlog.has_room_on(@date) { fail Refusal.no_room(limit) }
-  new_dates = backlog.fill_days(self) catch unplaced {
+  if not backlog.has_room_for_adjourned(@date) { fail Refusal.no_room(limit) }
+  new_dates = backlog.place_all(self) catch unplaced {
     // If it would be refused with no limit too, this fails with that reason.
     _ = reflow(self)
     fail Refusal.no_day_within_limit(unplaced.hearing, limit)
@@ -124,11 +124,11 @@ pub fn Adjournment.next_date(self, today: Date, notice_days: Days) -> Date? {
 
   limit = @daily_limit else return date
   backlog = Backlog.new(@schedule, @parties, @hearing, limit)
-  if not backlog.could_have_room() { return none }
-  while not backlog.has_room_on(date) {
+  if backlog.is_adjourned_too_large() { return none }
+  while not backlog.has_room_for_adjourned(date) {
     invariant date >= start and @suits(parties, date)
     invariant every day: Date {
-      if start <= day < date and @suits(parties, day) { not backlog.has_room_on(day) }
+      if start <= day < date and @suits(parties, day) { not backlog.has_room_for_adjourned(day) }
     }
 
     decreases days_between(date, Date { year: 9999, month: 12, day: 31 })
@@ -334,7 +334,7 @@ pub spec fn Adjournment.can_all_attend(self, date: Date) -> Bool {
 pub spec fn Adjournment.has_room_on(self, date: Date) -> Bool {
   limit = @daily_limit else return true
   @schedule.hearings.has(@hearing)
-    and Backlog.new(@schedule, @parties, @hearing, limit).has_room_on(date)
+    and Backlog.new(@schedule, @parties, @hearing, limit).has_room_for_adjourned(date)
 }
 
 spec fn Adjournment.suits(self, parties: [PartyId], date: Date) -> Bool {
