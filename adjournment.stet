@@ -8,6 +8,7 @@ import ./absences { Absences, are_in_order_and_apart, covers }
 import ./backlog
 import ./calendar
 import ./cascade { Adjournment }
+import ./diary { Diary }
 import ./links { is_held_in_place, move_together }
 import ./notices {
   Parties, has_true_names, is_excused, is_never_ahead, is_owed, is_told_or_reported,
@@ -323,7 +324,7 @@ pub fn Court.next_date(self, hearing: HearingId, start: Date, today: Date) -> Da
     }
   }
 
-  @adjournment(hearing, start).next_date(today, @notice_days)
+  @diary().next_date(hearing, start, today, @notice_days)
 }
 
 // Returns the moves that `adjourn` would make, in order of their new dates, and changes nothing.
@@ -517,16 +518,18 @@ fn Court.checked_span(self, party: PartyId, first: Date, last: Date) -> Span fai
   Span { first, last }
 }
 
-fn Court.adjournment(self, hearing: HearingId, date: Date) -> Adjournment {
-  Adjournment {
+fn Court.diary(self) -> Diary {
+  Diary {
     schedule: @schedule,
     calendar: @calendar,
     parties: @parties,
     absences: @absences,
     daily_limit: @daily_limit,
-    hearing,
-    date,
   }
+}
+
+fn Court.adjournment(self, hearing: HearingId, date: Date) -> Adjournment {
+  Adjournment { diary: @diary(), hearing, date }
 }
 
 fn list_moves(schedule: Schedule, new_dates: NewDates) -> List<Move> {
@@ -589,7 +592,7 @@ spec fn Court.passes_checks(self, hearing: HearingId, date: Date, today: Date) -
 
 // This asks the code, so the claims that use it don't say that the room is counted rightly.
 spec fn Court.has_room(self, hearing: HearingId, date: Date) -> Bool {
-  @adjournment(hearing, date).has_room_on(date)
+  @diary().has_room(hearing, date)
 }
 
 spec fn Court.is_anyone_away(self, hearing: HearingId, date: Date) -> Bool {

@@ -8,25 +8,28 @@ import time { Date, days_between }
 pub fn keeps_the_rules(adjournment: Adjournment, new_dates: NewDates, limit: DailyLimit) -> Bool {
   claim if result {
     adjournment.allows(new_dates)
-      and fits_limit(adjournment.schedule, new_dates, limit)
+      and fits_limit(adjournment.diary.schedule, new_dates, limit)
       and every _, date in new_dates { days_between(adjournment.date, date) >= 0 }
   }
 
   new_dates.get(adjournment.hearing) == adjournment.date
     and new_dates.all((id, date) => is_fair_move(adjournment, id, date))
-    and new_dates.all((id, date) => keeps_gaps_after(adjournment.schedule, new_dates, id, date))
-    and is_within_limit(adjournment.schedule, new_dates, limit)
+    and new_dates.all(
+      (id, date) => keeps_gaps_after(adjournment.diary.schedule, new_dates, id, date)
+    )
+    and is_within_limit(adjournment.diary.schedule, new_dates, limit)
 }
 
 fn is_fair_move(adjournment: Adjournment, id: HearingId, date: Date) -> Bool {
-  claim result == (adjournment.can_move(id, date) and date >= adjournment.date)
+  claim result == (adjournment.diary.can_move(id, date) and date >= adjournment.date)
 
-  listed = adjournment.schedule.hearings.get(id) else return false
-  not adjournment.schedule.fixed.has(id)
+  listed = adjournment.diary.schedule.hearings.get(id) else return false
+  not adjournment.diary.schedule.fixed.has(id)
     and date > listed.date
     and date >= adjournment.date
-    and adjournment.calendar.is_court_day(date)
-    and adjournment.absences.among(adjournment.parties.known_dates.rights_of(id), date) is none
+    and adjournment.diary.calendar.is_court_day(date)
+    and adjournment.diary.absences.among(adjournment.diary.parties.known_dates.rights_of(id), date)
+      is none
 }
 
 fn keeps_gaps_after(schedule: Schedule, new_dates: NewDates, id: HearingId, date: Date) -> Bool {

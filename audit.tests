@@ -1,5 +1,6 @@
 import ./absences { Absences, Span }
 import ./dates { march, working_week }
+import ./diary { Diary }
 import ./notices { Parties }
 import ./schedule { Hearing }
 
@@ -20,16 +21,9 @@ fn passes(moves: [(Int, Int)]) -> Bool {
   absences.mark(party, Span { first: march(25), last: march(25) })
 
   calendar = working_week()
+  diary = Diary { schedule, calendar, parties, absences, daily_limit: 1 }
   keeps_the_rules(
-    Adjournment {
-      schedule,
-      calendar,
-      parties,
-      absences,
-      daily_limit: 1,
-      hearing: ids[0],
-      date: march(22),
-    },
+    Adjournment { diary, hearing: ids[0], date: march(22) },
     Map.of(moves, ((at, day)) => (ids[at], march(day))),
     limit: 1,
   )

@@ -6,6 +6,7 @@
 //
 // A fixed hearing can't be leaving, so it holds its place from the start. The gaps before it are
 // left for the caller to check.
+import ./absences { Absences }
 import ./calendar { Days }
 import ./cascade { Adjournment }
 import ./links { circles_from }
@@ -144,7 +145,7 @@ pub fn Backlog.place_all(take self, adjournment: Adjournment) -> NewDates fails 
       for turn in turns { @due.push(turn, is_sooner) }
     }
 
-    if adjournment.calendar.is_court_day(day) { @offer_day(adjournment, day) }
+    if adjournment.diary.calendar.is_court_day(day) { @offer_day(adjournment.diary.absences, day) }
     if @due.peek() is some(turn) {
       day = @circles.at(turn).date_after(day, 1)
     } else if @upcoming.is_empty() {
@@ -156,11 +157,11 @@ pub fn Backlog.place_all(take self, adjournment: Adjournment) -> NewDates fails 
 }
 
 // Offers `day` to each circle that's due, in turn, until it's full.
-fn Backlog.offer_day(edit self, adjournment: Adjournment, day: Date) fails Unplaced {
+fn Backlog.offer_day(edit self, absences: Absences, day: Date) fails Unplaced {
   while @taken_on(day) < @limit and @due.pop(is_sooner) is some(turn) {
     decreases @blocked.size + @due.size
 
-    if adjournment.absences.among(@circles.at(turn).parties, day) is some(absence) {
+    if absences.among(@circles.at(turn).parties, day) is some(absence) {
       @put_off(turn, until_after: absence.until)
     } else if @has_room_for(turn, day) {
       @move(turn, day)

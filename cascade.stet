@@ -1,15 +1,15 @@
 // Works out which hearings an adjournment pushes back, and how far. It changes nothing.
 part proofs/cascade
 
-import ./absences { Absences }
 import ./audit { keeps_the_rules }
-import ./backlog { Backlog, DailyLimit }
-import ./calendar { Calendar, Days }
+import ./backlog { Backlog }
+import ./calendar { Days }
+import ./diary { Diary }
 import ./links {
   chains_are_in_order, chains_keep_order, circle_of, fixed_in_circle, is_held_in_place, leads_to,
   move_together,
 }
-import ./notices { Parties, PartyId }
+import ./notices { PartyId }
 import ./schedule {
   HearingId, NewDates, Refusal, Schedule, are_gaps_kept, date_of, fits_limit, is_gap_kept,
 }
@@ -17,15 +17,7 @@ import ./schedule {
 import time { Date, days_between }
 
 // The clerk's decision to put off one hearing until `date`.
-pub data Adjournment {
-  schedule: read Schedule,
-  calendar: read Calendar,
-  parties: read Parties,
-  absences: read Absences,
-  daily_limit: DailyLimit?,
-  hearing: HearingId,
-  date: Date,
-}
+pub data Adjournment { diary: Diary, hearing: HearingId, date: Date }
 
 pub data Move { hearing: HearingId, old_date: Date, new_date: Date }
 
@@ -34,10 +26,12 @@ type Cascade { new_dates: NewDates = Map(), waiting: Heap<Move> = Heap() }
 
 // Checks the clerk's date, and returns the new dates that follow from it.
 pub fn Adjournment.plan(self, today: Date, notice_days: Days) -> NewDates {
-  proved require @parties.known_dates.joins(@schedule.hearings, @parties.by_id)
+  proved require @diary.parties.known_dates.joins(@diary.schedule.hearings, @diary.parties.by_id)
   claim terminates
   claim if succeeds { @allows(result) }
-  claim if succeeds and @daily_limit is some(limit) { fits_limit(@schedule, result, limit) }
+  claim if succeeds and @diary.daily_limit is some(limit) {
+    fits_limit(@diary.schedule, result, limit)
+  }
 
   // Only the clerk's date is tested for notice, since no dependent comes before it.
   claim if succeeds {
@@ -45,31 +39,32 @@ pub fn Adjournment.plan(self, today: Date, notice_days: Days) -> NewDates {
   }
 
   claim every other: NewDates {
-    if @daily_limit is none and @allows(other) and days_between(today, @date) >= notice_days {
+    if @diary.daily_limit is none and @allows(other) and days_between(today, @date) >= notice_days {
       succeeds and is_no_later(result, other)
     }
   }
 
   claim if fails :no_court_day(_) { not @is_possible() }
-  claim if fails :no_day_within_limit(_, limit) { @daily_limit == limit and @is_possible() }
+  claim if fails :no_day_within_limit(_, limit) { @diary.daily_limit == limit and @is_possible() }
 
-  listed = @schedule.hearings.get(@hearing) else fail Refusal.unknown_hearing
+  listed = @diary.schedule.hearings.get(@hearing) else fail Refusal.unknown_hearing
   proof circle_has_to_move(self)
-  if fixed_in_circle(@schedule, @hearing) is some(id) {
-    fail Refusal.fixed(id, @schedule.hearings.at(id).title)
+  if fixed_in_circle(@diary.schedule, @hearing) is some(id) {
+    fail Refusal.fixed(id, @diary.schedule.hearings.at(id).title)
   }
 
   if @date <= listed.date { fail Refusal.not_later(listed.date) }
-  if not @calendar.is_court_day(@date) { fail Refusal.not_a_court_day }
+  if not @diary.calendar.is_court_day(@date) { fail Refusal.not_a_court_day }
   if days_between(today, @date) < notice_days { fail Refusal.too_little_notice(notice_days) }
   proof circle_has_to_attend(self)
-  if @absences.may_have_any()
-      and @absences.among(@parties.of(circle_of(@schedule, @hearing)), @date) is some(absence) {
-    fail Refusal.cannot_attend(absence.party, @parties.by_id.at(absence.party).name)
+  if @diary.absences.may_have_any()
+      and @diary.absences.among(@diary.parties.of(circle_of(@diary.schedule, @hearing)), @date)
+        is some(absence) {
+    fail Refusal.cannot_attend(absence.party, @diary.parties.by_id.at(absence.party).name)
   }
 
-  limit = @daily_limit else return reflow(self)
-  backlog = Backlog.new(@schedule, @parties, @hearing, limit)
+  limit = @diary.daily_limit else return reflow(self)
+  backlog = Backlog.new(@diary.schedule, @diary.parties, @hearing, limit)
   if not backlog.has_room_for_adjourned(@date) { fail Refusal.no_room(limit) }
   new_dates = backlog.place_all(self) catch unplaced {
     // If it would be refused with no limit too, this fails with that reason.
@@ -86,7 +81,7 @@ pub fn Adjournment.plan(self, today: Date, notice_days: Days) -> NewDates {
 fn check_gaps_before_fixed(adjournment: Adjournment, new_dates: NewDates) {
   claim succeeds or fails refusal and adjournment.is_obstacle(refusal)
 
-  schedule = adjournment.schedule
+  schedule = adjournment.diary.schedule
   if schedule.fixed.is_empty() { return }
   for id, date in new_dates {
     for dependent in schedule.gaps.rights_of(id) {
@@ -99,81 +94,11 @@ fn check_gaps_before_fixed(adjournment: Adjournment, new_dates: NewDates) {
   }
 }
 
-// Returns the first date from this adjournment's on that would pass the checks in `plan`.
-pub fn Adjournment.next_date(self, today: Date, notice_days: Days) -> Date? {
-  claim if @schedule.hearings.has(@hearing) { succeeds } else { fails :unknown_hearing }
-  claim if succeeds and result is some(found) {
-    found >= @date and @passes(found, today, notice_days)
-  }
-
-  claim every date: Date {
-    if date >= @date and @passes(date, today, notice_days) {
-      succeeds and result is some(found) and found <= date
-    }
-  }
-
-  listed = @schedule.hearings.get(@hearing) else fail Refusal.unknown_hearing
-  if fixed_in_circle(@schedule, @hearing) is not none { return none }
-  parties = @parties.of(circle_of(@schedule, @hearing))
-  prove every day: Date {
-    @suits(parties, day) == (@calendar.is_court_day(day) and @can_all_attend(day))
-  }
-
-  start = max(@date, max(try listed.date.plus_days(1), try today.plus_days(notice_days)))
-  var date = try @first_usable_day(parties, start, 0)
-
-  limit = @daily_limit else return date
-  backlog = Backlog.new(@schedule, @parties, @hearing, limit)
-  if backlog.is_adjourned_too_large() { return none }
-  while not backlog.has_room_for_adjourned(date) {
-    invariant date >= start and @suits(parties, date)
-    invariant every day: Date {
-      if start <= day < date and @suits(parties, day) { not backlog.has_room_for_adjourned(day) }
-    }
-
-    decreases days_between(date, Date { year: 9999, month: 12, day: 31 })
-
-    date = try @first_usable_day(parties, date, 1)
-  }
-
-  date
-}
-
-// Returns the first court day that's at least `days` after `start`, and that all of `parties` can
-// attend, or none if there isn't one.
-fn Adjournment.first_usable_day(self, parties: [PartyId], start: Date, days: Days) -> Date? {
-  claim if result is some(found) {
-    @suits(parties, found) and days_between(start, found) >= days
-  }
-
-  claim every date: Date {
-    if @suits(parties, date) and days_between(start, date) >= days {
-      result is some(found) and days_between(found, date) >= 0
-    }
-  }
-
-  var date = try @calendar.first_court_day(start, days)
-  while @absences.among(parties, date) is some(absence) {
-    invariant @calendar.is_court_day(date) and days_between(start, date) >= days
-    invariant every other: Date {
-      if @suits(parties, other) and days_between(start, other) >= days {
-        days_between(date, other) >= 0
-      }
-    }
-
-    decreases days_between(date, Date { year: 9999, month: 12, day: 31 })
-
-    date = try @calendar.first_court_day(absence.until, 1)
-  }
-
-  date
-}
-
 // Puts each hearing whose gap the adjournment breaks on the first court day that keeps its gaps,
 // and that its parties can attend. This is all that it takes when there's no daily limit.
 fn reflow(adjournment: Adjournment) -> NewDates {
-  proved require adjournment.can_move(adjournment.hearing, adjournment.date)
-  proved require adjournment.can_all_attend(adjournment.date)
+  proved require adjournment.diary.can_move(adjournment.hearing, adjournment.date)
+  proved require adjournment.diary.can_all_attend(adjournment.hearing, adjournment.date)
   claim succeeds or fails refusal and adjournment.is_obstacle(refusal)
   claim if succeeds { adjournment.allows(result) }
   claim if succeeds {
@@ -186,11 +111,11 @@ fn reflow(adjournment: Adjournment) -> NewDates {
   }
 
   var cascade = Cascade {}
-  cascade.postpone(adjournment.schedule, adjournment.hearing, adjournment.date)
+  cascade.postpone(adjournment.diary.schedule, adjournment.hearing, adjournment.date)
   while cascade.waiting.pop(settles_first) is some(move) {
     invariant adjournment.forces(cascade.new_dates)
-    invariant every id: HearingId { cascade.is_in_hand(adjournment.schedule, id) }
-    decreases cascade.work_left(adjournment.schedule)
+    invariant every id: HearingId { cascade.is_in_hand(adjournment.diary.schedule, id) }
+    decreases cascade.work_left(adjournment.diary.schedule)
 
     // A move is out of date if another predecessor has pushed its hearing further since.
     if cascade.new_dates.get(move.hearing) == move.new_date {
@@ -205,20 +130,22 @@ fn Cascade.push_dependents(edit self, adjournment: Adjournment, move: Move) {
   proved require adjournment.forces(@new_dates) and @new_dates.get(move.hearing) == move.new_date
   claim if succeeds { adjournment.forces(@new_dates) }
   claim succeeds or fails refusal and adjournment.is_obstacle(refusal)
-  claim @work_left(adjournment.schedule) <= (old self).work_left(adjournment.schedule)
+  claim @work_left(adjournment.diary.schedule) <= (old self).work_left(adjournment.diary.schedule)
   claim if fails {
     every other: NewDates { not adjournment.allows(other) }
   }
 
   claim if succeeds {
-    are_gaps_kept(adjournment.schedule, @new_dates, move.hearing)
+    are_gaps_kept(adjournment.diary.schedule, @new_dates, move.hearing)
   }
 
   claim every id: HearingId {
-    if (old self).is_in_hand(adjournment.schedule, id) { @is_in_hand(adjournment.schedule, id) }
+    if (old self).is_in_hand(adjournment.diary.schedule, id) {
+      @is_in_hand(adjournment.diary.schedule, id)
+    }
   }
 
-  schedule = adjournment.schedule
+  schedule = adjournment.diary.schedule
   dependents = schedule.gaps.rights_of(move.hearing)
   for at, dependent in dependents {
     invariant adjournment.forces(@new_dates) and @new_dates.get(move.hearing) == move.new_date
@@ -237,17 +164,17 @@ fn Cascade.push_dependents(edit self, adjournment: Adjournment, move: Move) {
 
     proof dependent_must_wait(adjournment, @new_dates, move, dependent)
     if schedule.fixed.has(dependent) { fail Refusal.fixed(dependent, listed.title) }
-    parties: List<PartyId> = if adjournment.absences.may_have_any() {
-      adjournment.parties.known_dates.rights_of(dependent)
+    parties: List<PartyId> = if adjournment.diary.absences.may_have_any() {
+      adjournment.diary.parties.known_dates.rights_of(dependent)
     } else {
       []
     }
 
     prove every date: Date {
-      adjournment.suits(parties, date) == adjournment.is_usable(dependent, date)
+      adjournment.diary.suits(parties, date) == adjournment.diary.is_usable(dependent, date)
     }
 
-    new_date = adjournment.first_usable_day(parties, move.new_date, gap)
+    new_date = adjournment.diary.first_usable_day(parties, move.new_date, gap)
       else fail Refusal.no_court_day(listed)
     spec before = @new_dates
     @postpone(schedule, dependent, new_date)
@@ -283,9 +210,9 @@ fn settles_first(a: Move, b: Move) -> Bool {
 pub spec fn Adjournment.allows(self, new_dates: NewDates) -> Bool {
   new_dates.get(@hearing) == @date
     and (every id: HearingId {
-      if new_dates.get(id) is some(date) { @can_move(id, date) }
+      if new_dates.get(id) is some(date) { @diary.can_move(id, date) }
     })
-    and every id: HearingId { are_gaps_kept(@schedule, new_dates, id) }
+    and every id: HearingId { are_gaps_kept(@diary.schedule, new_dates, id) }
 }
 
 // Some dates would keep every rule but the daily limit.
@@ -293,52 +220,10 @@ pub spec fn Adjournment.is_possible(self) -> Bool {
   any new_dates: NewDates { @allows(new_dates) }
 }
 
-pub spec fn Adjournment.can_move(self, id: HearingId, date: Date) -> Bool {
-  @schedule.hearings.has(id)
-    and not @schedule.fixed.has(id)
-    and days_between(@schedule.hearings.at(id).date, date) > 0
-    and @is_usable(id, date)
-}
-
 // A dependent hearing can refuse an adjournment in these two ways.
 spec fn Adjournment.is_obstacle(self, refusal: Refusal) -> Bool {
   :fixed(id, title) = refusal else return refusal is :no_court_day(_)
-  @schedule.fixed.has(id) and @schedule.hearings.get(id)?.title == title
-}
-
-pub spec fn Adjournment.is_usable(self, id: HearingId, date: Date) -> Bool {
-  @calendar.is_court_day(date) and @can_attend(id, date)
-}
-
-pub spec fn Adjournment.can_attend(self, id: HearingId, date: Date) -> Bool {
-  every party: PartyId {
-    if @parties.known_dates.has(id, party) { not @absences.is_marked(party, date) }
-  }
-}
-
-// The clerk could give `date` in place of this adjournment's own.
-pub spec fn Adjournment.passes(self, date: Date, today: Date, notice_days: Days) -> Bool {
-  @can_move(@hearing, date)
-    and not is_held_in_place(@schedule, @hearing)
-    and days_between(today, date) >= notice_days
-    and @can_all_attend(date)
-    and @has_room_on(date)
-}
-
-pub spec fn Adjournment.can_all_attend(self, date: Date) -> Bool {
-  every id: HearingId {
-    if move_together(@schedule, @hearing, id) { @can_attend(id, date) }
-  }
-}
-
-pub spec fn Adjournment.has_room_on(self, date: Date) -> Bool {
-  limit = @daily_limit else return true
-  @schedule.hearings.has(@hearing)
-    and Backlog.new(@schedule, @parties, @hearing, limit).has_room_for_adjourned(date)
-}
-
-spec fn Adjournment.suits(self, parties: [PartyId], date: Date) -> Bool {
-  @calendar.is_court_day(date) and every party in parties { not @absences.is_marked(party, date) }
+  @diary.schedule.fixed.has(id) and @diary.schedule.hearings.get(id)?.title == title
 }
 
 pub spec fn is_no_later(new_dates: NewDates, other: NewDates) -> Bool {

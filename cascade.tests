@@ -1,4 +1,7 @@
+import ./absences { Absences }
+import ./calendar { Calendar }
 import ./dates { day_in_march, march, working_week }
+import ./notices { Parties }
 import ./schedule { Hearing }
 
 // Lists a hearing on each of `days` in March, adjourns the first to `day`, and returns the day that
@@ -11,16 +14,8 @@ fn days_after(days: [Int], links: [(Int, Int, Int)], day: Int, calendar: Calenda
   }
 
   (parties, absences) = (Parties.new(), Absences.new())
-  new_dates = reflow(Adjournment {
-    schedule,
-    calendar,
-    parties,
-    absences,
-    daily_limit: none,
-    hearing: ids[0],
-    date: march(day),
-  })
-
+  diary = Diary { schedule, calendar, parties, absences, daily_limit: none }
+  new_dates = reflow(Adjournment { diary, hearing: ids[0], date: march(day) })
   ids.map(id => day_in_march(new_dates.get(id) else schedule.hearings.at(id).date))
 }
 

@@ -12,9 +12,9 @@ spec fn Adjournment.forces(self, new_dates: NewDates) -> Bool {
   opaque
 
   new_dates.get(@hearing) == @date
-    and @can_all_attend(@date)
+    and @diary.can_all_attend(@hearing, @date)
     and (every id: HearingId {
-      if new_dates.get(id) is some(date) { @can_move(id, date) and @is_downstream(id, date) }
+      if new_dates.get(id) is some(date) { @diary.can_move(id, date) and @is_downstream(id, date) }
     })
     and every other: NewDates {
       if @allows(other) { is_no_later(new_dates, other) }
@@ -25,22 +25,24 @@ spec fn Adjournment.forces(self, new_dates: NewDates) -> Bool {
 // it. So nothing pushes the adjourned hearing past the clerk's date.
 spec fn Adjournment.is_downstream(self, id: HearingId, new_date: Date) -> Bool {
   delay = days_between(@date, new_date)
-  leads_to(@schedule, @hearing, id)
+  leads_to(@diary.schedule, @hearing, id)
     and delay >= 0
-    and (delay == 0 or not leads_to(@schedule, id, @hearing))
+    and (delay == 0 or not leads_to(@diary.schedule, id, @hearing))
 }
 
 // Any dates that keep the gaps put the whole circle on the clerk's date.
 proof fn circle_has_to_attend(adjournment: Adjournment) {
   claim every other: NewDates {
-    if adjournment.allows(other) { adjournment.can_all_attend(adjournment.date) }
+    if adjournment.allows(other) {
+      adjournment.diary.can_all_attend(adjournment.hearing, adjournment.date)
+    }
   }
 
-  (schedule, hearing) = (adjournment.schedule, adjournment.hearing)
+  (schedule, hearing) = (adjournment.diary.schedule, adjournment.hearing)
   prove every other: NewDates {
     every id: HearingId {
       if adjournment.allows(other) and move_together(schedule, hearing, id) {
-        adjournment.can_attend(id, adjournment.date)
+        adjournment.diary.can_attend(id, adjournment.date)
       }
     }
   } by {
@@ -54,11 +56,11 @@ proof fn circle_has_to_attend(adjournment: Adjournment) {
 proof fn circle_has_to_move(adjournment: Adjournment) {
   claim every other: NewDates {
     if adjournment.allows(other) {
-      not is_held_in_place(adjournment.schedule, adjournment.hearing)
+      not is_held_in_place(adjournment.diary.schedule, adjournment.hearing)
     }
   }
 
-  (schedule, hearing) = (adjournment.schedule, adjournment.hearing)
+  (schedule, hearing) = (adjournment.diary.schedule, adjournment.hearing)
   prove every other: NewDates {
     every id: HearingId {
       if adjournment.allows(other) and move_together(schedule, hearing, id) {
@@ -86,7 +88,7 @@ spec fn Adjournment.breaks_gap(
 ) -> Bool {
   @forces(new_dates)
     and new_dates.get(move.hearing) == move.new_date
-    and not is_gap_kept(@schedule, new_dates, move.hearing, dependent)
+    and not is_gap_kept(@diary.schedule, new_dates, move.hearing, dependent)
 }
 
 // Every answer puts the dependent on a usable day that's a full gap after the move.
@@ -101,9 +103,9 @@ proof fn dependent_must_wait(
   claim every other: NewDates {
     if adjournment.allows(other) {
       other.get(dependent) is some(date)
-        and adjournment.is_usable(dependent, date)
+        and adjournment.diary.is_usable(dependent, date)
         and days_between(move.new_date, date)
-          >= adjournment.schedule.gaps.at(move.hearing, dependent)
+          >= adjournment.diary.schedule.gaps.at(move.hearing, dependent)
     }
   }
 
@@ -112,16 +114,16 @@ proof fn dependent_must_wait(
 
 // A link that leads back to the adjourned hearing is part of its circle, and so has no gap.
 proof fn link_in_circle(adjournment: Adjournment, predecessor: HearingId, dependent: HearingId) {
-  require adjournment.schedule.gaps.has(predecessor, dependent)
-  require leads_to(adjournment.schedule, adjournment.hearing, predecessor)
-  claim leads_to(adjournment.schedule, adjournment.hearing, dependent)
-  claim if leads_to(adjournment.schedule, dependent, adjournment.hearing) {
-    leads_to(adjournment.schedule, predecessor, adjournment.hearing)
-      and adjournment.schedule.gaps.at(predecessor, dependent) == 0
+  require adjournment.diary.schedule.gaps.has(predecessor, dependent)
+  require leads_to(adjournment.diary.schedule, adjournment.hearing, predecessor)
+  claim leads_to(adjournment.diary.schedule, adjournment.hearing, dependent)
+  claim if leads_to(adjournment.diary.schedule, dependent, adjournment.hearing) {
+    leads_to(adjournment.diary.schedule, predecessor, adjournment.hearing)
+      and adjournment.diary.schedule.gaps.at(predecessor, dependent) == 0
   }
 
-  if leads_to(adjournment.schedule, dependent, adjournment.hearing) {
-    chains_are_in_order(adjournment.schedule, dependent, predecessor)
+  if leads_to(adjournment.diary.schedule, dependent, adjournment.hearing) {
+    chains_are_in_order(adjournment.diary.schedule, dependent, predecessor)
   }
 }
 
@@ -132,8 +134,10 @@ spec fn Adjournment.is_first_usable(
   days: Days,
   found: Date,
 ) -> Bool {
-  @is_usable(id, found) and days_between(start, found) >= days and every date: Date {
-    if @is_usable(id, date) and days_between(start, date) >= days { days_between(found, date) >= 0 }
+  @diary.is_usable(id, found) and days_between(start, found) >= days and every date: Date {
+    if @diary.is_usable(id, date) and days_between(start, date) >= days {
+      days_between(found, date) >= 0
+    }
   }
 }
 
@@ -149,21 +153,21 @@ proof fn push_is_forced(
   require adjournment.is_first_usable(
     dependent,
     move.new_date,
-    adjournment.schedule.gaps.at(move.hearing, dependent),
+    adjournment.diary.schedule.gaps.at(move.hearing, dependent),
     new_date,
   )
   require is_updated(before, after, dependent, new_date)
-  require not adjournment.schedule.fixed.has(dependent)
+  require not adjournment.diary.schedule.fixed.has(dependent)
   claim adjournment.forces(after)
 
   dependent_must_wait(adjournment, before, move, dependent)
-  prove adjournment.calendar.is_court_day(adjournment.date)
-  prove adjournment.can_move(dependent, new_date)
+  prove adjournment.diary.calendar.is_court_day(adjournment.date)
+  prove adjournment.diary.can_move(dependent, new_date)
   prove adjournment.is_downstream(dependent, new_date) by {
     prove adjournment.is_downstream(move.hearing, move.new_date)
     link_in_circle(adjournment, move.hearing, dependent)
-    prove if leads_to(adjournment.schedule, dependent, adjournment.hearing) {
-      move.new_date == adjournment.date and adjournment.is_usable(dependent, adjournment.date)
+    prove if leads_to(adjournment.diary.schedule, dependent, adjournment.hearing) {
+      move.new_date == adjournment.date and adjournment.diary.is_usable(dependent, adjournment.date)
     }
   }
 
