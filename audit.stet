@@ -1,4 +1,4 @@
-// Checks the dates that were worked out under a daily limit, since those steps aren't proved.
+// Checks the dates that limit.stet proposes, since the steps that choose them aren't proved.
 import ./backlog { DailyLimit }
 import ./cascade { Adjournment }
 import ./schedule { HearingId, NewDates, Schedule, are_gaps_kept, date_of, fits_limit }

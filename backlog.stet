@@ -5,7 +5,7 @@
 // a later one. So a hearing that may be leaving a day never holds a place there.
 //
 // A fixed hearing can't be leaving, so it holds its place from the start. The gaps before it are
-// left for the caller to check.
+// left for limit.stet to check.
 import ./absences { Absences }
 import ./calendar { Days }
 import ./cascade { Adjournment }

@@ -1,14 +1,10 @@
 // Works out which hearings an adjournment pushes back, and how far. It changes nothing.
 part proofs/cascade
 
-import ./audit { keeps_the_rules }
-import ./backlog { Backlog }
 import ./calendar { Days }
 import ./diary { Diary }
-import ./links {
-  chains_are_in_order, chains_keep_order, circle_of, fixed_in_circle, is_held_in_place, leads_to,
-  move_together,
-}
+import ./limit { plan_within_limit }
+import ./links { chains_are_in_order, chains_keep_order, is_held_in_place, leads_to, move_together }
 import ./notices { PartyId }
 import ./schedule {
   HearingId, NewDates, Refusal, Schedule, are_gaps_kept, date_of, fits_limit, is_gap_kept,
@@ -47,58 +43,16 @@ pub fn Adjournment.plan(self, today: Date, notice_days: Days) -> NewDates {
   claim if fails :no_court_day(_) { not @is_possible() }
   claim if fails :no_day_within_limit(_, limit) { @diary.daily_limit == limit and @is_possible() }
 
-  listed = @diary.schedule.hearings.get(@hearing) else fail Refusal.unknown_hearing
   proof circle_has_to_move(self)
-  if fixed_in_circle(@diary.schedule, @hearing) is some(id) {
-    fail Refusal.fixed(id, @diary.schedule.hearings.at(id).title)
-  }
-
-  if @date <= listed.date { fail Refusal.not_later(listed.date) }
-  if not @diary.calendar.is_court_day(@date) { fail Refusal.not_a_court_day }
-  if days_between(today, @date) < notice_days { fail Refusal.too_little_notice(notice_days) }
   proof circle_has_to_attend(self)
-  if @diary.absences.may_have_any()
-      and @diary.absences.among(@diary.parties.of(circle_of(@diary.schedule, @hearing)), @date)
-        is some(absence) {
-    fail Refusal.cannot_attend(absence.party, @diary.parties.by_id.at(absence.party).name)
-  }
-
-  limit = @diary.daily_limit else return reflow(self)
-  backlog = Backlog.new(@diary.schedule, @diary.parties, @hearing, limit)
-  if not backlog.has_room_for_adjourned(@date) { fail Refusal.no_room(limit) }
-  new_dates = backlog.place_all(self) catch unplaced {
-    // If it would be refused with no limit too, this fails with that reason.
-    _ = reflow(self)
-    fail Refusal.no_day_within_limit(unplaced.hearing, limit)
-  }
-
-  check_gaps_before_fixed(self, new_dates)
-  if not keeps_the_rules(self, new_dates, limit) { panic("the new dates keep every rule") }
-  new_dates
-}
-
-// Fails if any of the moves comes too close to a fixed hearing that follows it.
-fn check_gaps_before_fixed(adjournment: Adjournment, new_dates: NewDates) {
-  claim succeeds or fails refusal and adjournment.is_obstacle(refusal)
-
-  schedule = adjournment.diary.schedule
-  if schedule.fixed.is_empty() { return }
-  for id, date in new_dates {
-    for dependent in schedule.gaps.rights_of(id) {
-      listed = schedule.hearings.at(dependent)
-      if schedule.fixed.has(dependent)
-          and days_between(date, listed.date) < schedule.gaps.at(id, dependent) {
-        fail Refusal.fixed(dependent, listed.title)
-      }
-    }
-  }
+  @diary.check_date(@hearing, @date, today, notice_days)
+  if @diary.daily_limit is some(limit) { plan_within_limit(self, limit) } else { reflow(self) }
 }
 
 // Puts each hearing whose gap the adjournment breaks on the first court day that keeps its gaps,
 // and that its parties can attend. This is all that it takes when there's no daily limit.
-fn reflow(adjournment: Adjournment) -> NewDates {
-  proved require adjournment.diary.can_move(adjournment.hearing, adjournment.date)
-  proved require adjournment.diary.can_all_attend(adjournment.hearing, adjournment.date)
+pub fn reflow(adjournment: Adjournment) -> NewDates {
+  proved require adjournment.has_usable_date()
   claim succeeds or fails refusal and adjournment.is_obstacle(refusal)
   claim if succeeds { adjournment.allows(result) }
   claim if succeeds {
@@ -215,13 +169,18 @@ pub spec fn Adjournment.allows(self, new_dates: NewDates) -> Bool {
     and every id: HearingId { are_gaps_kept(@diary.schedule, new_dates, id) }
 }
 
+// The hearing could move to the clerk's date, which suits the parties of all that move with it.
+pub spec fn Adjournment.has_usable_date(self) -> Bool {
+  @diary.can_move(@hearing, @date) and @diary.can_all_attend(@hearing, @date)
+}
+
 // Some dates would keep every rule but the daily limit.
 pub spec fn Adjournment.is_possible(self) -> Bool {
   any new_dates: NewDates { @allows(new_dates) }
 }
 
 // A dependent hearing can refuse an adjournment in these two ways.
-spec fn Adjournment.is_obstacle(self, refusal: Refusal) -> Bool {
+pub spec fn Adjournment.is_obstacle(self, refusal: Refusal) -> Bool {
   :fixed(id, title) = refusal else return refusal is :no_court_day(_)
   @diary.schedule.fixed.has(id) and @diary.schedule.hearings.get(id)?.title == title
 }

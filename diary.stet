@@ -17,7 +17,26 @@ pub data Diary {
   daily_limit: DailyLimit?,
 }
 
-// Returns the first date from `start` on that would pass the checks in `Adjournment.plan`.
+// Fails with the first check that a clerk's date doesn't pass. Under a limit there's one more, for
+// room, which limit.stet makes.
+pub fn Diary.check_date(self, hearing: HearingId, date: Date, today: Date, notice_days: Days) {
+  proved require @parties.known_dates.joins(@schedule.hearings, @parties.by_id)
+
+  listed = @schedule.hearings.get(hearing) else fail Refusal.unknown_hearing
+  if fixed_in_circle(@schedule, hearing) is some(id) {
+    fail Refusal.fixed(id, @schedule.hearings.at(id).title)
+  }
+
+  if date <= listed.date { fail Refusal.not_later(listed.date) }
+  if not @calendar.is_court_day(date) { fail Refusal.not_a_court_day }
+  if days_between(today, date) < notice_days { fail Refusal.too_little_notice(notice_days) }
+  if @absences.may_have_any()
+      and @absences.among(@parties.of(circle_of(@schedule, hearing)), date) is some(absence) {
+    fail Refusal.cannot_attend(absence.party, @parties.by_id.at(absence.party).name)
+  }
+}
+
+// Returns the first date from `start` on that would pass `check_date` and have room.
 pub fn Diary.next_date(
   self,
   hearing: HearingId,
