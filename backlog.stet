@@ -7,7 +7,7 @@
 // A fixed hearing can't be leaving, so it holds its place from the start. The gaps before it are
 // left for limit.stet to check.
 import ./absences { Absences }
-import ./calendar { Days }
+import ./calendar { Days, last_date }
 import ./cascade { Adjournment }
 import ./links { circles_from }
 import ./notices { Parties, PartyId }
@@ -139,7 +139,7 @@ pub fn Backlog.place_all(take self, adjournment: Adjournment) -> NewDates fails 
   var day = adjournment.date
   @move(@adjourned, day)
   loop {
-    decreases time.days_between(day, Date { year: 9999, month: 12, day: 31 })
+    decreases time.days_between(day, last_date)
 
     if @upcoming.swap_remove(day) is some(turns) {
       for turn in turns { @due.push(turn, is_sooner) }

@@ -4,6 +4,9 @@ import time { Date, days_between }
 // A number of calendar days.
 pub type Days = Int where it >= 0
 
+// The last date that there is, so every search for a later one ends.
+pub const last_date = Date { year: 9999, month: 12, day: 31 }
+
 // The numbers are those of Date.weekday.
 pub table Weekday | number: Int {
   monday          | 1
@@ -49,7 +52,7 @@ pub fn Calendar.first_court_day(self, start: Date, days: Days) -> Date? {
 
   var date = try start.plus_days(days)
   while not @is_court_day(date) {
-    decreases days_between(date, Date { year: 9999, month: 12, day: 31 })
+    decreases days_between(date, last_date)
 
     date = try date.plus_days(1)
   }

@@ -1,4 +1,4 @@
-import ./dates { last_date, march, working_week }
+import ./dates { march, working_week }
 
 test "each weekday names its own day" {
   position = each(0..7)
@@ -21,6 +21,8 @@ test "a court can sit on listed dates, unless they are holidays" {
   calendar = Calendar.new([], holidays: [march(6)], sitting_dates: [march(20), march(6)])
   expect calendar.first_court_day(march(1), 0) == march(20)
 }
+
+test "no date is after the last one" { expect last_date.plus_days(1) is none }
 
 test "there may be no court day left" {
   expect working_week([last_date]).first_court_day(last_date, 0) is none

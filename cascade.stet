@@ -1,7 +1,7 @@
 // Works out which hearings an adjournment pushes back, and how far. It changes nothing.
 part proofs/cascade
 
-import ./calendar { Days }
+import ./calendar { Days, last_date }
 import ./diary { Diary }
 import ./limit { plan_within_limit }
 import ./links { chains_are_in_order, chains_keep_order, is_held_in_place, leads_to, move_together }

@@ -1,7 +1,7 @@
 // Which days a hearing could be put on, with the court as it stands.
 import ./absences { Absences }
 import ./backlog { Backlog, DailyLimit }
-import ./calendar { Calendar, Days }
+import ./calendar { Calendar, Days, last_date }
 import ./links { circle_of, fixed_in_circle, is_held_in_place, move_together }
 import ./notices { Parties, PartyId }
 import ./schedule { HearingId, Refusal, Schedule }
@@ -74,7 +74,7 @@ pub fn Diary.next_date(
       if earliest <= day < date and @suits(parties, day) { not backlog.has_room_for_adjourned(day) }
     }
 
-    decreases days_between(date, Date { year: 9999, month: 12, day: 31 })
+    decreases days_between(date, last_date)
 
     date = try @first_usable_day(parties, date, 1)
   }
@@ -104,7 +104,7 @@ pub fn Diary.first_usable_day(self, parties: [PartyId], start: Date, days: Days)
       }
     }
 
-    decreases days_between(date, Date { year: 9999, month: 12, day: 31 })
+    decreases days_between(date, last_date)
 
     date = try @calendar.first_court_day(absence.until, 1)
   }

@@ -194,7 +194,7 @@ spec fn days_left_for(schedule: Schedule, new_dates: NewDates, id: HearingId) ->
   claim result >= 0
 
   if not schedule.hearings.has(id) { return 0 }
-  days_between(date_of(schedule, new_dates, id), Date { year: 9999, month: 12, day: 31 })
+  days_between(date_of(schedule, new_dates, id), last_date)
 }
 
 proof fn move_uses_up_days(
