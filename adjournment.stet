@@ -233,7 +233,7 @@ pub fn Court.mark_days(edit self, party: PartyId, first: Date, last: Date) -> Li
     }
   }
 
-  claim if succeeds { is_soonest_first(result, @schedule) }
+  claim if succeeds { is_soonest_first(result, @schedule.hearings) }
 
   span = @checked_span(party, first, last)
   @absences.mark(party, span)

@@ -4,7 +4,7 @@
 // hearing's date, so it can't be lost, sent twice or sent with a date that has since changed.
 import ./calendar { Days }
 import ./recipient { Party, deliver }
-import ./schedule { Hearing, HearingId }
+import ./schedule { Hearing, HearingId, soonest_first }
 
 import idmap { Id, IdMap, ManyToMany }
 import time { Date, days_between }
@@ -107,13 +107,7 @@ pub fn Parties.untold_hearings(self, hearings: IdMap<Hearing>) -> List<HearingId
     if hearings.has(id) and @is_anyone_untold(id, hearings.at(id).date) { untold.has(id) }
   }
 
-  var dated = untold.map(id => (hearings.at(id).date, id))
-  dated.sort_by(entry => entry.0)
-  prove every id in untold {
-    any entry in dated { entry.1 == id }
-  }
-
-  dated.map(entry => entry.1)
+  soonest_first(untold, hearings)
 }
 
 fn Parties.is_anyone_untold(self, hearing: HearingId, date: Date) -> Bool {

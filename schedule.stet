@@ -126,11 +126,25 @@ pub fn Schedule.within(self, span: Span, ids: [HearingId]) -> List<HearingId> {
     result.has(id) == (ids.has(id) and span.has(@hearings.at(id).date))
   }
 
-  claim is_soonest_first(result, self)
+  claim is_soonest_first(result, @hearings)
 
-  within = ids.filter(id => span.has(@hearings.at(id).date))
-  var dated = within.map(id => (@hearings.at(id).date, id))
+  soonest_first(ids.filter(id => span.has(@hearings.at(id).date)), @hearings)
+}
+
+// Returns `ids` in order of their dates. Those on one day keep their order.
+pub fn soonest_first(ids: [HearingId], hearings: IdMap<Hearing>) -> List<HearingId> {
+  proved require every id in ids { hearings.has(id) }
+  claim every id: HearingId { result.has(id) == ids.has(id) }
+  claim is_soonest_first(result, hearings)
+
+  // The dates are looked up before the sort. To prove a lookup in its key, we'd have to know that
+  // `sort_by` only passes it the list's own items, and std only assumes that.
+  var dated = ids.map(id => (hearings.at(id).date, id))
   dated.sort_by(entry => entry.0)
+  prove every id in ids {
+    any entry in dated { entry.1 == id }
+  }
+
   dated.map(entry => entry.1)
 }
 
@@ -168,10 +182,10 @@ pub fn Schedule.move_all(edit self, new_dates: NewDates) {
   }
 }
 
-pub spec fn is_soonest_first(ids: [HearingId], schedule: Schedule) -> Bool {
+pub spec fn is_soonest_first(ids: [HearingId], hearings: IdMap<Hearing>) -> Bool {
   every at in 1..ids.size {
-    schedule.hearings.get(ids[at - 1]) is some(first)
-      and schedule.hearings.get(ids[at]) is some(second)
+    hearings.get(ids[at - 1]) is some(first)
+      and hearings.get(ids[at]) is some(second)
       and first.date <= second.date
   }
 }
