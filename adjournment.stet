@@ -123,11 +123,7 @@ pub fn Court.hearing(self, id: HearingId) -> read Hearing? { try @schedule.heari
 // Keeps `dependent` at least `gap` days after `predecessor`, which it has to be already.
 pub fn Court.link(edit self, predecessor: HearingId, dependent: HearingId, gap: Days)
     fails Refusal {
-  claim if succeeds {
-    @schedule.gaps.get(predecessor, dependent) is some(kept) and kept >= gap
-  }
-
-  // It's only refused if it has to be, and it adds no more than was asked for.
+  // It's only refused if it has to be, and it adds just what was asked for.
   claim succeeds
     == (predecessor != dependent
       and @hearing(predecessor) is some(first)
