@@ -1,17 +1,21 @@
 // Laws about many calls on one Court. This file is only here for its proofs, and the package's
 // users can't import it.
-import ./adjournment { Court, Days, HearingId, Notifier, PartyId }
+import ./adjournment { Court, DailyLimit, Days, HearingId, Notifier, PartyId }
 import ./recipient { deliver }
 
 import time { Date, days_between }
 
-// Each call has its own `today`, so the law holds even if the listing system's clock goes back.
+// There's a case for each method that changes a Court. Each call has its own `today`, so the law
+// holds even if the listing system's clock goes back.
 pub type Call =
   | add_hearing(title: Text, date: Date)
   | link(predecessor: HearingId, dependent: HearingId, gap: Days)
   | add_party(name: Text, notifier: Notifier)
   | set_notifier(party: PartyId, notifier: Notifier)
   | join(party: PartyId, hearing: HearingId, known_date: Date?)
+  | mark_days(party: PartyId, first: Date, last: Date)
+  | clear_days(party: PartyId, first: Date, last: Date)
+  | set_daily_limit(limit: DailyLimit?)
   | fix(hearing: HearingId)
   | release(hearing: HearingId)
   | adjourn(hearing: HearingId, new_date: Date, today: Date)
@@ -39,6 +43,9 @@ pub fn make_calls(edit court: Court, calls: [Call]) {
       :add_party(name, notifier) => _ = court.add_party(name, notifier)
       :set_notifier(party, notifier) => court.set_notifier(party, notifier) catch _ {}
       :join(party, hearing, known_date) => court.join(party, hearing, known_date) catch _ {}
+      :mark_days(party, first, last) => _ = court.mark_days(party, first, last) catch _ { continue }
+      :clear_days(party, first, last) => court.clear_days(party, first, last) catch _ {}
+      :set_daily_limit(limit) => court.set_daily_limit(limit)
       :fix(hearing) => court.fix(hearing) catch _ {}
       :release(hearing) => court.release(hearing) catch _ {}
       :adjourn(hearing, new_date, today) => _ = court.adjourn(hearing, new_date, today) catch _ {
