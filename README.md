@@ -148,9 +148,7 @@ fn lock_records() -> io.Lock {
 }
 
 // Sends first and saves second, so a crash in between can't lose the notice.
-fn notify(notice: Notice, unreachable: Text?) {
-  if notice.party_name == unreachable { fail Undelivered { reason: "their mail is down" } }
-
+fn notify(notice: Notice) {
   // Console.print wouldn't do, since it returns even if the line is never written.
   io.write_stdout("To {notice.party_name}: {notice}\n") catch problem {
     fail Undelivered { reason: "it couldn't be written: {problem}" }
@@ -179,16 +177,13 @@ fn Listing.id_of(self, title: Str) -> HearingId {
   @hearings.get(title) else fail NotListed { title }
 }
 
-fn Listing.find_or_add_party(edit self, name: Str, unreachable: Text? = none) -> PartyId {
-  if not @parties.has(name) {
-    @parties[name] = @court.add_party(name, notice => notify(notice, unreachable))
-  }
-
+fn Listing.find_or_add_party(edit self, name: Str) -> PartyId {
+  if not @parties.has(name) { @parties[name] = @court.add_party(name, notify) }
   @parties[name]
 }
 
 // Rebuilds the Court from the records, and sends what's still owed.
-fn Listing.start(today: Date, unreachable: Text? = none) -> Listing {
+fn Listing.start(today: Date) -> Listing {
   lock = lock_records()
 
   // After a crash in a save, a power loss could still undo it, though its notices had gone out.
@@ -205,12 +200,12 @@ fn Listing.start(today: Date, unreachable: Text? = none) -> Listing {
   }
 
   for (title, name), known_date in records.known_dates {
-    party = listing.find_or_add_party(name, unreachable)
+    party = listing.find_or_add_party(name)
     listing.court.join(party, listing.id_of(title), known_date)
   }
 
   for name, spans in records.marked_days {
-    party = listing.find_or_add_party(name, unreachable)
+    party = listing.find_or_add_party(name)
     for span in spans { _ = listing.court.mark_days(party, span.first, span.last) }
   }
 
@@ -249,6 +244,8 @@ fn Listing.save_fixed(self) {
   save(records)
 }
 
+// A listing system copies the code above. The rest only puts it through some restarts.
+
 fn march(day: Int) -> Date { Date.of(2027, 3, day) else panic("March has that day") }
 
 fn first_records() -> Records {
@@ -268,10 +265,17 @@ fn reset_records() {
   save(first_records())
 }
 
+// The outage lasts until this listing ends.
+fn Listing.pretend_mail_is_down(edit self, name: Str) {
+  party = @find_or_add_party(name)
+  @court.set_notifier(party, _ => fail Undelivered { reason: "their mail is down" })
+}
+
 fn main() {
   reset_records()
   adjournment.session(() => {
-    var listing = Listing.start(today: march(1), unreachable: "Defence")
+    var listing = Listing.start(today: march(1))
+    listing.pretend_mail_is_down("Defence")
     listing.adjourn("Trial", march(22), today: march(1))
 
     probation = listing.find_or_add_party("Probation")

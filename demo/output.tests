@@ -1,9 +1,11 @@
-// Standard output on a device that can fill up.
+// Standard output on a device that can fill up, or refuse some lines.
 import system { Stdout }
 
-// `room` is how many more bytes it can take, or none if there's no end to them.
+// `room` is how many more bytes it can take, or none if there's no end to them. A write that
+// begins with `refused_prefix` fails whole.
 pub shared type FakeOutput {
   pub room: Size? = none,
+  pub refused_prefix: Text? = none,
   written: List<u8> = [],
   has_lost_some: Bool = false,
 }
@@ -19,6 +21,7 @@ pub fn FakeOutput.lines(self) -> List<Text> {
 
 // Keeps as much of `data` as fits, and returns whether that was all of it.
 fn FakeOutput.add(edit self, data: [u8]) -> Bool {
+  if @refused_prefix is some(prefix) and data.starts_with(prefix) { return false }
   fits = data.first_items(@room else data.size)
   @written.extend(fits)
   @room = @room.map(room => room - fits.size)

@@ -246,7 +246,8 @@ test "a second listing is refused until the first has ended, and saves and sends
 test "a listing whose program was killed keeps nobody out" {
   save(first_records())
   adjournment.session(() => {
-    var killed = Listing.start(today: march(1), unreachable: "Defence")
+    var killed = Listing.start(today: march(1))
+    killed.pretend_mail_is_down("Defence")
     killed.adjourn("Trial", march(22), today: march(1))
     Disk.kill_process()
     expect refusal_at_start(2) is none
@@ -272,16 +273,19 @@ test "whatever the clerks do, a start is refused just while another has the reco
   adjournment.session(() => {
     var listings = Map<Clerk, Listing>()
     for step in steps {
+      Console.refused_prefix = none
       (saved, sent, is_in_use) = (load(), letters(), not listings.is_empty())
       match step {
         :start(clerk, can_reach_defence) => {
-          unreachable: Text? = if can_reach_defence { none } else { "Defence" }
-          listings[clerk] = Listing.start(today: march(1), unreachable) catch problem {
+          // Their mail has to be down during the start too, which sends what's owed.
+          if not can_reach_defence { Console.refused_prefix = "To Defence: " }
+          listings[clerk] = Listing.start(today: march(1)) catch problem {
             expect is_in_use and "{problem}" == in_use and load() == saved and letters() == sent
             continue
           }
 
           expect not is_in_use
+          if not can_reach_defence { listings[clerk].pretend_mail_is_down("Defence") }
         }
         :adjourn(clerk, weeks) => if edit listings.get(clerk) is some(listing) {
           date = march(22).plus_days(7 * weeks) else panic("the date is in range")
@@ -344,7 +348,8 @@ test "whatever a party's name, they're told unless it's their mail that's down" 
 ) {
   save(records_with_crown_as(name))
   adjournment.session(() => {
-    var listing = Listing.start(today: march(1), unreachable: if is_down { name } else { none })
+    var listing = Listing.start(today: march(1))
+    if is_down { listing.pretend_mail_is_down(name) }
     listing.adjourn("Trial", march(22), today: march(1))
   })
 
