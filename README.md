@@ -1,8 +1,11 @@
 # adjournment
 
-A Stet package for court listing systems. When a hearing is adjourned, it moves the hearings that depend on it onto court days that their parties can attend and that have room, and sends each affected party notice of every date that changed.
+This is a Stet package for court listing systems. When a hearing is adjourned, others may have to move too, as when sentencing must follow a verdict by a set number of days. The package moves those hearings onto court days that their parties can attend, within a daily limit if you set one. It then sends each affected party notice of every date that changed.
 
-Add it to a program with `stet add DIR court/adjournment`, where DIR is this folder. Then write `may use tasks` below its entry in your package.stet, since it runs each notifier in a task of its own.
+## Adjourning a hearing
+Add the package to a program with `stet add DIR court/adjournment`, where DIR is this folder. Then write `may use tasks` below its entry in your package.stet, since it runs each notifier in a task of its own.
+
+You give a `Court` its calendar, its hearings, the links between them and its parties. Each party has a notifier, which is your own code for sending them a notice. Then you call `adjourn` with the clerk's new date.
 
 ```stet
 import court/adjournment { Calendar, Court, Notice, Undelivered }
@@ -43,76 +46,128 @@ fn main() {
     Dear counsel: Sentencing has moved from 2027-03-08 to 2027-03-31
     2 hearings moved
 
-demo/main.stet also shows a refused date and a notifier that fails.
+Sentencing has to follow the verdict by 7 days, but the 26th and the 29th are holidays, so it goes to the 31st. demo/main.stet also shows a refused date and a notifier that fails.
 
+Know these two things before you use it on real hearings:
+- **A move can't be taken back.** A slip in a year, in the clerk's date or in a span of days when a party is away, can put hearings off for decades. The only way to undo that is to correct your records and rebuild the Court. So show the clerk what `preview` returns before you adjourn.
+- **The package stores nothing.** A Court is only kept in memory, for one session. [Restarts](#restarts) says what to save so that no notice is lost.
+
+## What's proved and what's only tested
+### Dates
+These rules are proved when there's no daily limit. With a limit, the steps that choose the dates aren't proved. A proved check tests their answer against these rules on every call, before anything moves, and an answer that failed it would panic.
+- The adjourned hearing lands on the clerk's date.
+- A hearing that moves lands on a sitting day that isn't a holiday, and that all its parties can attend. Its new date is later than its old one, and at least the notice days after `today`.
+- Every linked hearing follows its predecessor by at least the gap.
+- A hearing's date never changes while it's fixed.
+
+**With no limit,** it's also proved that no hearing is put off for longer than those rules force, and that an adjournment is only refused if no dates could keep them.
+
+**With a limit,** the check also makes sure that no day that a hearing moves to then holds more than the limit. It's only tested that a hearing moves just when it has to, which day it gets, and whether a day has room. So it isn't proved that a refusal for want of room, for the limit or for a fixed dependent is needed.
+
+### Notices and refusals
+These are proved with a limit or without:
+- When `adjourn` returns, each party to each hearing that moved has had exactly one notice of its new date, or is in `unsent` because their notifier failed. Nobody else has had one.
+- Only `adjourn` and `resend` send notices, and never with less than the notice days to go. A notice has its hearing's title and date, its party's name, and the last date that they were given.
+- A notice stays owed until it's delivered, and no longer. `resend` tries all that's owed and in time, and nothing else. Each entry in `unsent` has the true dates of a notice that was owed, and a true reason why it wasn't sent.
+- Over any series of calls on one Court, each notice gives a later date than any that its party has had for that hearing, so none is delivered twice.
+- Working out the moves always comes to an end. `adjourn` returns the same moves as `preview`, or the same refusal. The moves list just the hearings whose dates changed, once each, with their true dates.
+- A refused adjournment changes nothing and sends nothing. A clerk's date is refused for the first check that it fails, and a party who's named as away or a hearing that's named as fixed really is.
+- The calendar is only blamed if no dates could keep the rules. `:no_day_within_limit` is only given if the adjournment would succeed with no limit.
+
+It's only tested that a notice goes through its own party's latest notifier, that notices go out in order, that a notifier isn't tried twice for one notice in one call, and that `unsent` lists nothing twice and nothing that was delivered. So are the wording of messages, the names in a notice that's too late, and which dependent hearing a refusal names.
+
+### The other calls
+It's proved that no call but `adjourn` moves a hearing, that no link is dropped or shortened, that no party is dropped or renamed, and that every id that the package stores finds its hearing or party. Marks, the limit and what's fixed only change through their own calls.
+
+`link`, `join`, `next_date` and the calls for marked days, the limit and fixing are proved to do what [the table of calls](#the-calls) says, and to refuse nothing else. But `link`'s reason for a refusal is only tested, and so is `next_date`'s count of the room under a limit.
+
+If a rebuilt Court has a hearing as it was, it's proved that a party who rejoins it with their `known_date` is owed just what they were before. Rebuilding a whole Court is only tested.
+
+### Where the proofs stop
+The proofs count a notice as delivered if its notifier returns without failing, and say nothing of what a notifier really does, or whether it ever returns. They take `today`, the date that a party joins with and your ids on trust. They also rely on Stet's own claims about dates, lists, `idmap` and `graph`.
+
+## The calls
 | Call | What it does |
 |-|-|
 | `Calendar.new(weekdays, holidays, sitting_dates)` | The court sits on those weekdays and on any listed dates, but never on a holiday. |
-| `add_hearing(title, date)`, `hearing(id)` | Records a hearing as it's listed now, and reads it back. |
-| `link(predecessor, dependent, gap)` | Keeps one hearing at least `gap` days after another. |
+| `Court.new(calendar, notice_days)` | Makes a Court, which has one notice period for all its hearings and no daily limit. |
+| `add_hearing(title, date)`, `hearing(id)` | Records a hearing on any date, even one that's a holiday or full, and reads it back. |
+| `link(predecessor, dependent, gap)` | Keeps one hearing at least `gap` days after another. It refuses a link from a hearing to itself, and one whose gap the listed dates don't keep. |
 | `add_party(name, notifier)`, `set_notifier(party, notifier)` | Stores a party's notifier, or replaces it. |
-| `join(party, hearing, known_date)` | Makes them a party to that hearing, and sends nothing. `known_date` is the last date that they were given. Leave it out if they know the present one. |
-| `known_date(hearing, party)` | Returns the last date that they were given, or none if they aren't a party to it or an id is unknown. |
-| `mark_days(party, first, last)` | Marks days when they can't attend, both ends included. Returns their hearings on those days, soonest first, for the clerk to adjourn. |
-| `clear_days(party, first, last)`, `marked_days(party)` | Clears any span of days, and returns the `Span`s that are marked, in order. |
-| `set_daily_limit(limit)`, `daily_limit` | Sets the most hearings that a day may hold, or removes the limit if it's `none`, and reads it. A new Court has none. |
-| `fix(hearing)`, `release(hearing)`, `is_fixed(hearing)` | Fixes a hearing to its date, lets it move again, and reads whether it's fixed. A new hearing isn't. |
-| `next_date(hearing, start, today)` | Returns the earliest date, on or after `start`, that passes all the checks on a clerk's date, or none. |
-| `preview(hearing, new_date, today)` | Returns the moves that an adjournment would make. |
-| `adjourn(hearing, new_date, today)` | Makes the moves and sends the notices. |
-| `resend(today)` | Sends the notices that are still owed, and returns those that remain. |
+| `join(party, hearing, known_date)` | Makes them a party to that hearing, even on a day when they're away. `known_date` is the last date that they were given, and you leave it out if they know the present one. Joining again changes nothing. It refuses a date that's later than the hearing's (`:after_hearing`), and then one that differs from the date that the party already has (`:not_as_given`). |
+| `known_date(hearing, party)` | Returns the last date that they were given, or none if they aren't a party to it. |
+| `mark_days(party, first, last)`, `clear_days(party, first, last)` | Marks days when they can't attend, or clears them, with both ends included. Marking returns their hearings on those days, soonest first, for the clerk to adjourn. Both refuse a span that ends before it starts (`:ends_before_start`). |
+| `marked_days(party)` | Returns the `Span`s that are marked, in order. |
+| `set_daily_limit(limit)`, `daily_limit` | Sets the most hearings that a day may hold, or removes the limit if it's `none`, and reads it. |
+| `fix(hearing)`, `release(hearing)`, `is_fixed(hearing)` | Fixes a hearing to its date, whatever that is, lets it move again, and reads whether it's fixed. A new hearing isn't, and one release undoes any number of fixings. |
+| `next_date(hearing, start, today)` | Returns the earliest date, on or after `start`, that passes all the checks on a clerk's date, or none if none does. |
+| `preview(hearing, new_date, today)` | Returns the moves that an adjournment would make, in order of their new dates. |
+| `adjourn(hearing, new_date, today)` | Makes those moves, and sends their notices in that order. |
+| `resend(today)` | Sends the notices that are still owed, in order of their new dates, and returns those that remain. |
 
-`adjourn` fails with a `Refusal` if the hearing is fixed (`:fixed`), if the new date isn't later than the old one, isn't a court day, leaves too little notice, is one that a party can't attend (`:cannot_attend`) or has no room (`:no_room`), or if a dependent hearing can't move as it would have to, since it's fixed (`:fixed`), the calendar has no usable day left for it (`:no_court_day`) or the daily limit leaves it none (`:no_day_within_limit`). It gives the first of those that applies, and a dependent hearing's reason comes last. Gaps and notice are counted in calendar days, with one notice period for the whole court, and a dependent hearing only moves once the slack in its gap is used up. A hearing whose date has passed can still be adjourned, with its dependents, so fix one once it has been held. `today` has to be the day on which the notifiers send, so one that might run past midnight should fail if the date is no longer `notice.issued_on`.
+Given an id that the Court doesn't have, `hearing` and `known_date` return none. The other calls refuse it before anything else, and a party's before a hearing's. A call that's refused changes nothing.
 
-`join` refuses an unknown id, a date that's later than the hearing's (`:after_hearing`), and a date other than the last that a party who has joined already was given (`:not_as_given`).
+Gaps and notice are counted in calendar days. A gap or a notice period that's negative, or a limit below 1, panics where you pass it in. So test a limit from outside first, as in `DailyLimit.of(number) else fail TooSmall {}`.
 
-`Refusal` may gain reasons in a later version, so a `match` that lists them all will then need more arms.
+## Where hearings go
+A hearing whose gap is broken goes to the first court day that keeps its gaps, that all its parties can attend, and that has room. One whose gaps still hold stays, even on a day that's marked or over the limit, so the slack in a gap is used up first.
 
-## Marked days and the daily limit
-Marking days, clearing them and changing the limit move nothing and send nothing. They only decide where an adjournment may put a hearing, so you can still record one on any date and join any party to it. `mark_days`, `clear_days` and `marked_days` refuse an unknown party, and the first two then refuse a span that ends before it starts (`:ends_before_start`).
+A gap of 0 allows the same day. Hearings that are linked both ways, or in a circle, move together. Their day, even if it's the clerk's, has to suit all their parties and have room for them all.
 
-A hearing whose gap is broken goes to the first court day that keeps its gaps, that all its parties can attend, and that has room. One whose gaps still hold stays, even on a day that's marked or over the limit. Hearings that are linked both ways, or in a circle, move together, so their day has to suit all their parties and have room for them all.
+### Refusals
+`adjourn` and `preview` fail with a `Refusal`, which gives the first of these reasons that applies. The first four are the checks on a clerk's date.
+1. The hearing is fixed, or else moves together with one that is (`:fixed`, which names that hearing).
+2. The new date isn't later than the old one (`:not_later`), isn't a court day (`:not_a_court_day`) or leaves too little notice (`:too_little_notice`).
+3. A party can't attend on that day (`:cannot_attend`).
+4. That day has no room (`:no_room`).
+5. A dependent hearing can't move as it would have to. It may be fixed (`:fixed`), the calendar may have no usable day left for it (`:no_court_day`), or the limit may leave it none (`:no_day_within_limit`).
 
-Every hearing on a day counts toward the limit, and one that leaves frees its place, even within the same adjournment. Earlier days are filled first. The adjourned hearing goes first, and then it's the earlier old date, the title that sorts first and the one recorded first, but none goes ahead of a hearing that it follows. NOTES.md has the rule for other gaps of 0, which can leave a place unused.
+`next_date` doesn't look ahead to the dependent hearings, so `preview` its date to see whether they can move too. `Refusal` may gain reasons in a later version, and a `match` that lists them all will then need more arms.
 
-If a dependent hearing is left with no day under a limit, the reason depends on what would happen without one. If the adjournment would then succeed, it's `:no_day_within_limit(dependent, daily_limit)`, which names that hearing, or one that moves together with it. Otherwise it's the reason that you'd get with no limit, which is `:no_court_day` or `:fixed`.
+### Fixed hearings
+Call `fix` when a hearing has been held, or the judge has made it a fixture. **A hearing whose date has passed can still be moved until you fix it,** by the clerk or as a dependent.
 
-Places are given out in the order above even where another would have saved the adjournment, so a title can decide a refusal. Say that Costs and Sentencing are both pushed to a day with one place left, and Sentencing can't be any later, since a fixed hearing follows it or it has no other day. Costs takes the place and the adjournment is refused, though it would succeed if Costs were called Taxation. The clerk may get round this by adjourning the dependent hearing first, which here means putting Sentencing on that day.
+If an adjournment would break the gap before a fixed hearing, directly or through the hearings in between, the clerk has to choose a date that fits in the slack, or have that hearing released. A fixed hearing always holds its place under the limit. It can be linked and joined like any other, `mark_days` returns it, and `resend` sends its owed notices.
 
-`next_date` refuses an unknown hearing. It only checks the clerk's date, so `preview` that date to see whether the dependent hearings can move too.
+### The daily limit
+Every hearing on a day counts toward the limit, and one that leaves frees its place, even within the same adjournment. Earlier days are filled first. The adjourned hearing goes first, and then it's the earlier old date, the title that sorts first and the one recorded first, but none goes ahead of a hearing that it follows. NOTES.md has the finer rules, by which a gap of 0 can leave a place unused.
 
-## Fixed hearings
-Call `fix` when a hearing has been held, or the judge has made it a fixture. Its date then can't change until you call `release`, after which it's as if it had never been fixed. Any hearing can be fixed, whatever its date, and one release is enough however often it was fixed. Neither call moves or sends anything. They and `is_fixed` refuse an unknown hearing.
+If a dependent hearing is left with no day, the reason depends on what would happen with no limit. If the adjournment would then succeed, it's `:no_day_within_limit`, which gives the limit and names that hearing, or one that moves together with it. Otherwise it's the reason that you'd get with no limit.
 
-`adjourn` and `preview` fail with `:fixed(hearing, title)`, which names the fixed hearing, in two cases:
-- **The clerk picked a fixed hearing,** or one that moves together with a fixed one. That's refused before any check on the date, and `next_date` returns none.
-- **The adjournment would break the gap before a fixed hearing,** directly or through the hearings in between. Nothing moves, so the clerk has to choose a date that fits in the slack, or have that hearing released. `next_date` doesn't look ahead to this.
-
-A fixed hearing always holds its place under the daily limit. You can link it and join parties to it, and `mark_days` returns it like any other. A notice that's owed for it stays owed, and `resend` sends it. If that notice has become too late, release the hearing before the clerk adjourns it again. The example under Restarts fixes a hearing and saves that.
+Places are given out in that order even where another would have saved the adjournment, so **a title can decide a refusal.** Say that Costs and Sentencing are both pushed to a day with one place left, and Sentencing can't be any later, since a fixed hearing follows it or it has no other day. Costs takes the place and the adjournment is refused, though it would succeed if Costs were called Taxation. The clerk may get round this by adjourning Sentencing to that day first.
 
 ## Notifiers
-A notifier is a closure that's given a `Notice`. It may use files, the network or your own ports. If it can't send the notice, it fails with `Undelivered { reason }`. The hearings stay moved, the other parties are still told, and `adjourn` returns `:some_unsent`. A notifier that panics is treated the same way, and the panic is logged. But a panic while it edits a shared value still ends the program, as it does anywhere in Stet. Notifiers run one at a time, so give each of their waits a time limit.
+A notifier is a closure that's given a `Notice`. It may use files, the network or your own ports. If it can't send the notice, it fails with `Undelivered { reason }`. The hearings stay moved, the other parties are still told, and `adjourn` returns `:some_unsent`. A notifier that panics is treated the same way, and the panic is logged. But a panic while it edits a shared value still ends the program, as it does anywhere in Stet.
 
-A notifier that returns is taken to have sent its notice, so send it by a call that reports a failure, and leave none of it in a buffer. `Console.print` does neither, which is why the examples use `io.write_stdout`.
+Call `resend` to try those notices again. Once a notice would leave less than the statutory days, it isn't sent, and every `resend` reports it as `:too_late`. The clerk then has to adjourn that hearing again, after releasing it if it's fixed.
 
-Call `resend` to try those again. Once a notice would leave less than the statutory days, it's reported as `:too_late` and isn't sent, and the clerk has to adjourn that hearing again. If a notifier fails after its message has gone out, `resend` repeats it, so one that can't be sure should drop repeats of the same party, hearing and new date.
+Take care over these when you write a notifier:
+- If it returns, it's taken to have sent its notice. So send by a call that reports a failure, and leave nothing in a buffer. `Console.print` does neither, which is why the examples use `io.write_stdout`.
+- If it fails after its message has gone out, `resend` repeats that message. So one that can't be sure should drop repeats of the same party, hearing and new date.
+- Notifiers run one at a time, and the package sets no time limit, so give one to each of their waits.
+- `today` has to be the day on which it sends. So one that might run past midnight should fail if the date is no longer `notice.issued_on`.
 
 ## Restarts
-A Court is only kept in memory, for one session, and the package stores nothing. Keep the calendar, the notice period, the daily limit, the hearings, which of them are fixed, the links and the parties in your own records, with each party's marked days and the last date that they were given for each of their hearings. Use an id only with the Court that made it, since in another it may name a different hearing or party. So keep your own references, and take fresh ids when you rebuild. The order in which you record the hearings only matters between those with the same title and date, since under a limit the one recorded first gets the earlier place.
+Keep the calendar, the notice period, the hearings, the links and the parties in your own records. Also save `marked_days` after you mark or clear, `daily_limit` after you change it, and `is_fixed` after you fix or release. If one of those writes fails, rebuild from the records.
+
+Use an id only with the Court that made it, since in another it may name a different hearing or party. So keep your own references, and take fresh ids when you rebuild. The order in which you record the hearings only matters under a limit, between those with the same title and date.
 
 **Only one Court may use the records at a time.** A Court doesn't see what another saves, so two would undo each other's moves, even of a fixed hearing, and tell a party different dates. Lock the records before you read them, and hold the lock for as long as you keep the Court. Use a lock that ends with its program, so that a crash keeps nobody out.
 
-Save `marked_days` after you mark or clear, `daily_limit` after you change it, and `is_fixed` after you fix or release. A rebuilt Court has nothing fixed until you fix it again. If one of those writes fails, rebuild from the records.
-
-To lose no notice, even in a crash partway through an adjournment:
+Take these steps to lose no notice, even in a crash partway through an adjournment:
 1. **When a party joins a hearing,** save their `known_date` with the join, even if nothing is owed. If they rejoined a rebuilt Court with no date, they'd be taken to know of every move.
 2. **Before `adjourn`,** save the new dates that `preview` returns, all in one write, and change nothing in between. If you saved them afterward, a crash could leave a party told of a move that your records don't have. If that write fails, don't adjourn, and rebuild from the records, since it may still have been saved.
 3. **After a notice has gone out,** and never before, save its `new_date` as that party's last date. The notifier is the best place. You can instead save each `known_date` when `adjourn` or `resend` returns, but then a crash repeats all that the call had sent.
-4. **At each start,** lock the records, and sync them if a crash could have cut a save short. Then rebuild the Court with its marked days, limit and fixed hearings, join each party with their saved date, and call `resend`. It reports any notice that has become too late.
+4. **At each start,** sync the records if a crash could have cut a save short. Then rebuild the Court with its marked days, limit and fixed hearings, join each party with their saved date, and call `resend`.
 
-A crash between sending a notice and saving that date repeats that one notice, since nothing says that it went. To rule that out too, do both in one transaction, or have whatever sends it drop repeats of the same party, hearing and new date.
+A crash between sending a notice and saving that date repeats that one notice, since nothing says that it went. To rule that out too, do both in one transaction, or have the sender drop repeats.
 
-This is demo/restart.stet, which writes listing.json in the folder where it's run. A `Listing` locks that folder until it's dropped, and meanwhile another's start fails with `RecordsInUse`, in the same program or another. So drop a listing before you rebuild it, and run every listing in the records' own folder, not in one with a link to them. If several machines share that folder, lock a separate file in it instead, since a folder's lock may only reach one machine.
+### An example
+This is demo/restart.stet, which writes listing.json in the folder where it's run. It has these limits:
+- It names hearings by their titles, so the titles have to differ.
+- It reads and rewrites the whole file for each notice, which is slow in a large court. One adjournment of 1,000 hearings took a second, and one of 10,000 took a minute.
+- A `Listing` locks the folder until it's dropped, and meanwhile another's start fails with `RecordsInUse`, in the same program or another. So drop a listing before you rebuild it.
+- The lock is on the folder, so run every listing in the records' own folder, and not in one with a link to them. If several machines share that folder, lock a separate file in it instead, since a folder's lock may only reach one machine.
 
 ```stet
 import court/adjournment {
@@ -320,73 +375,14 @@ fn main() {
     Sentencing is then fixed, and stays so after a restart.
     Trial can't be adjourned: Sentencing is fixed to its date, and can't be moved
 
-## What's proved
-Less is proved when there's a daily limit. See "Under a daily limit", at the end of this section.
+## Speed
+Moving 100,000 hearings takes about 0.1 s, as does rebuilding a Court that owes 100,000 notices and sending them. In a development build, `idmap`'s checks make filling a Court take quadratic time, which is about 2 s for 16,000 hearings.
 
-Dates:
-- A hearing that moves lands on a sitting day that isn't a holiday, and that all its parties can attend. Its new date is later than its old one, and at least the notice days after `today`.
-- The adjourned hearing lands on the clerk's date. No call but `adjourn` moves a hearing.
-- Every linked hearing follows its predecessor by at least the gap, at all times. No link is dropped or shortened, and `link` accepts any two different hearings whose dates keep the gap.
-- With no limit, an adjournment is only refused if no dates could keep those rules without moving a fixed hearing. No hearing is put off for longer than the rules force.
-- With a limit or without, the calendar is only given as the reason if no dates could keep those rules without moving a fixed hearing. `:no_day_within_limit` gives the Court's limit, and is only the reason if the adjournment would succeed with none.
-- A refused adjournment changes nothing and sends nothing. A clerk's date that fails a check is refused, with the first one that it fails.
-- A party who's named as `:cannot_attend` is marked on that day, and is a party to the hearing or to one that moves together with it.
-- `next_date` returns the earliest date from its start that passes the checks on a clerk's date, or none if none does. It only refuses an unknown hearing.
-- `adjourn` returns the same moves as `preview`, or the same refusal. The moves list each hearing whose date changed and no other, once, with its true dates, in order of the new ones.
-- Working out the moves always comes to an end.
+With a limit, each call also looks at the date of every hearing in the Court. Spreading 10,000 hearings at ten a day takes about 0.01 s, and 100,000 about 0.2 s. But a day that has room left is offered to every hearing that's waiting, so if most of them can't take it, the time grows with the square of their number. With a party who's away every Friday, or with pairs that can't use a day's last place, 10,000 take about 0.3 s and 100,000 about 25 s.
 
-Marked days:
-- `mark_days` and `clear_days` change just the days of their span, for that party alone. They refuse an unknown party and then a span that ends before it starts, and nothing else. A refusal changes nothing.
-- `mark_days` returns that party's hearings within the span and no others, soonest first. `marked_days` returns just the days that are marked, in order.
-- No other call changes a mark, and none but `set_daily_limit` changes the limit.
-
-Fixed hearings:
-- A hearing's date never changes while it's fixed.
-- `fix` and `release` change whether that one hearing is fixed, and no date, link, mark or notice. No other call fixes or releases one, and a new hearing isn't fixed. They and `is_fixed` refuse an unknown hearing, and nothing else.
-- A hearing that's fixed, or moves together with one that is, is refused as `:fixed` before any check on the date, and has no next date. If it's fixed itself, it's the one that's named. A `:fixed` refusal always names a hearing that's fixed, with its title.
-
-Notices:
-- When `adjourn` returns, each party to each hearing that moved has had exactly one notice of its new date, or is in `unsent` because their notifier failed. Nobody else has had one.
-- Only `adjourn` and `resend` send notices, and never with less than the notice days to go, whatever date a party joined with. A notice has its hearing's title and date, the name that `add_party` was given, and the last date that its party was given.
-- A notice stays owed until it's delivered, and no longer. `resend` only sends what's owed, tries all of it that's in time, and returns every notice that's still owed afterward.
-- Each entry in `unsent` has the true dates of a notice that was owed, and a true reason why it wasn't sent.
-- Over any series of calls on one Court, no notice is delivered twice, and each gives a later date than any that its party has had for that hearing (proved.stet).
-
-Joining and restarts:
-- A party who joins a hearing is taken to know the date that they joined with, or else its present date. Joining again changes nothing, and nobody else's notices change.
-- `join` refuses an unknown party, an unknown hearing, a date after the hearing's and a date that differs from the one that the party already has, in that order, and nothing else. A refusal changes nothing.
-- A party's `known_date` carries over a restart (proved.stet). If the rebuilt Court has the hearing as it was, their first join with that date is never refused, and leaves them owed just what they were before. Rebuilding a whole Court is only tested.
-
-Every id that the package stores finds its hearing or party. No party is dropped or renamed, and `set_notifier` only refuses an unknown one.
-
-Under a daily limit:
-- The steps that choose the dates aren't proved. Their answer is checked on every call, before anything moves, and one that failed would panic. The check is proved.
-- It checks the rules above on where a hearing lands, on gaps and on fixed hearings, and that no day that a hearing moves to then holds more than the limit.
-- The rest is only tested: that a hearing only moves if it has to, which day it gets, and whether a day has room. So it isn't proved that a refusal for want of room, for the limit or for a fixed dependent is needed, or that `next_date` judges room rightly.
-
-## Where the proofs stop
-- They count a notice as delivered if its notifier returns without failing. So a party can still get a notice twice, if a notifier fails after its message has gone out.
-- They say nothing of what a notifier really does, or whether it ever returns. The step that calls the party's own notifier (`deliver`, in recipient.stet) is only tested.
-- They take `today` and the date that a party joins with on trust, and can't tell if an id came from another Court.
-- They rely on Stet's own claims about dates, lists, `idmap` and `graph`.
-
-## What's only tested
-tests/model.tests compares a Court with a slow model, over generated calendars and series of calls. It covers the rules above, and these, which aren't proved:
-- A notice goes through its own party's latest notifier, once, and counts as delivered unless that fails or panics.
-- Notices go out in order of their new dates, and a notifier that fails isn't tried again for that notice in the same call.
-- `unsent` lists nothing twice and nothing that was delivered, and a notice that's too late has the right names.
-- With a limit, a clerk's date is refused just when it has no room, places are given out in the order above, and an adjournment is only refused for a dependent hearing if that leaves it no day, or breaks its gap while it's fixed.
-- With a limit, if a dependent hearing is left with no day, `:no_day_within_limit` names one that has none, or else the refusal is just the one that there would be with no limit.
-- With a limit, a hearing whose gaps still hold stays. If there are no gaps of 0, one that moves only passes over an otherwise usable day if that day ends up full.
-- A dependent hearing that's named as `:fixed` is one whose gap would be broken. Fixing hearings makes no difference to an adjournment that would have succeeded without moving them.
-- A Court that's rebuilt at any step, with its marked days, limit and fixed hearings, and with the same ids or others, goes on to make the same moves and send the same notices.
-- `link` gives the right reason for a refusal, and `:no_court_day` names a hearing that has none even with no limit.
-
-demo/restart.tests runs the restart example with crashes, disk faults and a power loss. No notice is lost, and a crash repeats only the one that was being sent. Wherever its output fills up, just the parties whose letters were written whole are recorded as told. A party is told whatever their name. Over generated series of starts and endings, a listing is refused just while another has the records, and then saves and sends nothing. Of several that start at once, none undoes another's work. test/restart.sh runs it as a real process: on a full device, beside another, and after one is killed. slow/importer.sh runs this page's examples in a program that adds the package.
-
-Examples test which of two hearings with the same title and date goes first, that a title can decide a refusal, that each `Weekday` is the day that it names, the refusals for unknown ids, a caller that's canceled while a notifier waits, and the wording of messages. test/large.stet times large cascades, and moving 100,000 hearings takes about 0.1 s, as does rebuilding a Court that owes 100,000 notices and sending them. In a development build, `idmap`'s checks make filling a Court take quadratic time, about 2 s for 16,000 hearings.
-
-test/crowded.stet times cascades under a limit. Spreading 10,000 hearings at ten a day takes about 0.01 s, and 100,000 about 0.2 s, or a little longer with a fixed hearing after each. A day that has room left is offered to every hearing that's waiting, so if most of them can't take it, the time grows with the square of their number. With a party who's away every Friday, or with pairs that can't use a day's last place, 10,000 take about 0.3 s and 100,000 about 25 s. With a limit, each call also looks at the date of every hearing in the Court.
-
-## What's checked at run time
-A gap or a notice period that's negative, or a limit below 1, panics where you pass it in. Test a limit from outside first, as in `DailyLimit.of(number) else fail TooSmall {}`.
+## Where the tests are
+- tests/ has a file of examples for each rule. They start from the court in tests/listing.tests.
+- tests/model/ compares a Court with a slow model, over generated calendars and series of calls, with a limit and without. Its notifiers fail and panic, and it rebuilds the Court at any step.
+- demo/restart.tests runs the restart example with crashes, disk faults, a power loss, output that fills up and several clerks at once. test/restart.sh runs it as a real process.
+- test/large.stet and test/crowded.stet time the large cascades.
+- slow/importer.sh runs this page's examples in a program that adds the package.
