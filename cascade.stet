@@ -40,6 +40,7 @@ pub fn Adjournment.plan(self, today: Date, notice_days: Days) -> NewDates {
     }
   }
 
+  claim if fails :fixed(id, title) { @is_obstacle(:fixed(id, title)) }
   claim if fails :no_court_day(_) { not @is_possible() }
   claim if fails :no_day_within_limit(_, limit) { @diary.daily_limit == limit and @is_possible() }
 

@@ -17,18 +17,24 @@ pub fn plan_within_limit(adjournment: Adjournment, limit: DailyLimit) -> NewDate
       and every _, date in result { days_between(adjournment.date, date) >= 0 }
   }
 
-  new_dates = propose_dates(adjournment, limit)
+  diary = adjournment.diary
+  backlog = Backlog.new(diary.schedule, diary.parties, adjournment.hearing, limit)
+  if not backlog.has_room_for_adjourned(adjournment.date) { fail Refusal.no_room(limit) }
+  new_dates = propose_dates(adjournment, backlog, limit)
   if not keeps_the_rules(adjournment, new_dates, limit) { panic("the new dates keep every rule") }
   new_dates
 }
 
-// Which dates this returns, and whether it had to refuse, are only tested.
-fn propose_dates(adjournment: Adjournment, limit: DailyLimit) -> NewDates {
+// It's only tested which dates this returns, and that it doesn't refuse when it needn't.
+fn propose_dates(adjournment: Adjournment, take backlog: Backlog, limit: DailyLimit) -> NewDates {
   proved require adjournment.has_usable_date()
+  claim if fails refusal {
+    adjournment.is_obstacle(refusal) or refusal is :no_day_within_limit(_, _)
+  }
 
-  diary = adjournment.diary
-  backlog = Backlog.new(diary.schedule, diary.parties, adjournment.hearing, limit)
-  if not backlog.has_room_for_adjourned(adjournment.date) { fail Refusal.no_room(limit) }
+  claim if fails :no_court_day(_) { not adjournment.is_possible() }
+  claim if fails :no_day_within_limit(_, given) { given == limit and adjournment.is_possible() }
+
   new_dates = backlog.place_all(adjournment) catch unplaced {
     fail reason_for_no_day(adjournment, unplaced.hearing, limit)
   }
