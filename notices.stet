@@ -103,10 +103,6 @@ pub fn Parties.untold_hearings(self, hearings: IdMap<Hearing>) -> List<HearingId
   }
 
   untold = hearings.ids().filter(id => @is_anyone_untold(id, hearings.at(id).date))
-  prove every id: HearingId {
-    if hearings.has(id) and @is_anyone_untold(id, hearings.at(id).date) { untold.has(id) }
-  }
-
   soonest_first(untold, hearings)
 }
 

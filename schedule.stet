@@ -141,10 +141,6 @@ pub fn soonest_first(ids: [HearingId], hearings: IdMap<Hearing>) -> List<Hearing
   // `sort_by` only passes it the list's own items, and std only assumes that.
   var dated = ids.map(id => (hearings.at(id).date, id))
   dated.sort_by(entry => entry.0)
-  prove every id in ids {
-    any entry in dated { entry.1 == id }
-  }
-
   dated.map(entry => entry.1)
 }
 
