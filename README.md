@@ -68,18 +68,18 @@ These rules are proved when there's no daily limit. With a limit, the steps that
 These are proved with a limit or without:
 - When `adjourn` returns, each party to each hearing that moved has had exactly one notice of its new date, or is in `unsent` because their notifier failed. Nobody else has had one.
 - Only `adjourn` and `resend` send notices, and never with less than the notice days to go. A notice has its hearing's title and date, its party's name, and the last date that they were given.
-- A notice stays owed until it's delivered, and no longer. `resend` tries all that's owed and in time, and nothing else. Each entry in `unsent` has the true dates of a notice that was owed, and a true reason why it wasn't sent.
+- A notice stays owed until it's delivered, and no longer. `resend` tries just what's owed and in time, and returns all that's still owed afterward. Each entry in `unsent` has the true dates of a notice that was owed, and a true reason why it wasn't sent.
 - Over any series of calls on one Court, each notice gives a later date than any that its party has had for that hearing, so none is delivered twice.
-- Working out the moves always comes to an end. `adjourn` returns the same moves as `preview`, or the same refusal. The moves list just the hearings whose dates changed, once each, with their true dates.
+- Working out the moves always comes to an end. `adjourn` returns the same moves as `preview`, or the same refusal. The moves list just the hearings whose dates changed, once each, in order and with their true dates.
 - A refused adjournment changes nothing and sends nothing. A clerk's date is refused for the first check that it fails, and a party who's named as away or a hearing that's named as fixed really is.
-- The calendar is only blamed if no dates could keep the rules. `:no_day_within_limit` is only given if the adjournment would succeed with no limit.
+- The calendar is only blamed if no dates could keep the four rules above. `:no_day_within_limit` is only given if the adjournment would succeed with no limit.
 
 It's only tested that a notice goes through its own party's latest notifier, that notices go out in order, that a notifier isn't tried twice for one notice in one call, and that `unsent` lists nothing twice and nothing that was delivered. So are the wording of messages, the names in a notice that's too late, and which dependent hearing a refusal names.
 
 ### The other calls
 It's proved that no call but `adjourn` moves a hearing, that no link is dropped or shortened, that no party is dropped or renamed, and that every id that the package stores finds its hearing or party. Marks, the limit and what's fixed only change through their own calls.
 
-`link`, `join`, `next_date` and the calls for marked days, the limit and fixing are proved to do what [the table of calls](#the-calls) says, and to refuse nothing else. But `link`'s reason for a refusal is only tested, and so is `next_date`'s count of the room under a limit.
+`link`, `join`, `next_date` and the calls for marked days, the limit and fixing are proved to do what [the table of calls](#the-calls) says. They refuse nothing else but an unknown id, and a refusal changes nothing. But `link`'s reason for a refusal is only tested, and so is `next_date`'s count of the room under a limit.
 
 If a rebuilt Court has a hearing as it was, it's proved that a party who rejoins it with their `known_date` is owed just what they were before. Rebuilding a whole Court is only tested.
 
@@ -105,7 +105,7 @@ The proofs count a notice as delivered if its notifier returns without failing, 
 | `adjourn(hearing, new_date, today)` | Makes those moves, and sends their notices in that order. |
 | `resend(today)` | Sends the notices that are still owed, in order of their new dates, and returns those that remain. |
 
-Given an id that the Court doesn't have, `hearing` and `known_date` return none. The other calls refuse it before anything else, and a party's before a hearing's. A call that's refused changes nothing.
+Given an id that the Court doesn't have, `hearing` and `known_date` return none. The other calls refuse it before anything else, and a party's before a hearing's.
 
 Gaps and notice are counted in calendar days. A gap or a notice period that's negative, or a limit below 1, panics where you pass it in. So test a limit from outside first, as in `DailyLimit.of(number) else fail TooSmall {}`.
 
@@ -127,7 +127,9 @@ A gap of 0 allows the same day. Hearings that are linked both ways, or in a circ
 ### Fixed hearings
 Call `fix` when a hearing has been held, or the judge has made it a fixture. **A hearing whose date has passed can still be moved until you fix it,** by the clerk or as a dependent.
 
-If an adjournment would break the gap before a fixed hearing, directly or through the hearings in between, the clerk has to choose a date that fits in the slack, or have that hearing released. A fixed hearing always holds its place under the limit. It can be linked and joined like any other, `mark_days` returns it, and `resend` sends its owed notices.
+If an adjournment would break the gap before a fixed hearing, directly or through the hearings in between, the clerk has to choose a date that fits in the slack, or have that hearing released. It then behaves as if it had never been fixed.
+
+A fixed hearing always holds its place under the limit. It can be linked and joined like any other, `mark_days` returns it, and `resend` sends its owed notices.
 
 ### The daily limit
 Every hearing on a day counts toward the limit, and one that leaves frees its place, even within the same adjournment. Earlier days are filled first. The adjourned hearing goes first, and then it's the earlier old date, the title that sorts first and the one recorded first, but none goes ahead of a hearing that it follows. NOTES.md has the finer rules, by which a gap of 0 can leave a place unused.
@@ -148,7 +150,7 @@ Take care over these when you write a notifier:
 - `today` has to be the day on which it sends. So one that might run past midnight should fail if the date is no longer `notice.issued_on`.
 
 ## Restarts
-Keep the calendar, the notice period, the hearings, the links and the parties in your own records. Also save `marked_days` after you mark or clear, `daily_limit` after you change it, and `is_fixed` after you fix or release. If one of those writes fails, rebuild from the records.
+Keep the calendar, the notice period, the hearings, the links and the parties in your own records. Also save `marked_days` after you mark or clear, `daily_limit` after you change it, and `is_fixed` after you fix or release, since a rebuilt Court has none of those until you set them again. If one of those writes fails, rebuild from the records.
 
 Use an id only with the Court that made it, since in another it may name a different hearing or party. So keep your own references, and take fresh ids when you rebuild. The order in which you record the hearings only matters under a limit, between those with the same title and date.
 
@@ -158,7 +160,7 @@ Take these steps to lose no notice, even in a crash partway through an adjournme
 1. **When a party joins a hearing,** save their `known_date` with the join, even if nothing is owed. If they rejoined a rebuilt Court with no date, they'd be taken to know of every move.
 2. **Before `adjourn`,** save the new dates that `preview` returns, all in one write, and change nothing in between. If you saved them afterward, a crash could leave a party told of a move that your records don't have. If that write fails, don't adjourn, and rebuild from the records, since it may still have been saved.
 3. **After a notice has gone out,** and never before, save its `new_date` as that party's last date. The notifier is the best place. You can instead save each `known_date` when `adjourn` or `resend` returns, but then a crash repeats all that the call had sent.
-4. **At each start,** sync the records if a crash could have cut a save short. Then rebuild the Court with its marked days, limit and fixed hearings, join each party with their saved date, and call `resend`.
+4. **At each start,** lock the records, and sync them if a crash could have cut a save short. Then rebuild the Court with its marked days, limit and fixed hearings, join each party with their saved date, and call `resend`.
 
 A crash between sending a notice and saving that date repeats that one notice, since nothing says that it went. To rule that out too, do both in one transaction, or have the sender drop repeats.
 
