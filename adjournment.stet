@@ -357,6 +357,8 @@ pub fn Court.preview(self, hearing: HearingId, new_date: Date, today: Date) -> L
     @daily_limit == limit and @adjournment(hearing, new_date).is_possible()
   }
 
+  // `stet add` only runs the short search, which needs this step.
+  prove @is_anyone_away(hearing, new_date) == not @diary().can_all_attend(hearing, new_date)
   list_moves(@schedule, @adjournment(hearing, new_date).plan(today, @notice_days))
 }
 

@@ -66,14 +66,16 @@ pub fn Backlog.new(
   }
 
   var blocked = Map<Turn, Wait>()
-  for id, turn in turns {
-    for dependent in schedule.gaps.rights_of(id) {
-      if schedule.fixed.has(dependent) { continue }
-      dependent_turn = turn_of(turns, dependent)
-      if dependent_turn == turn { continue }
-      circles.at(turn).dependents.push((dependent_turn, schedule.gaps.at(id, dependent)))
-      earliest = schedule.hearings.at(dependent).date
-      blocked.get_or_insert(dependent_turn, Wait { earliest }).open_links += 1
+  for turn, edit circle in circles.in_turn {
+    for id in circle.hearings {
+      for dependent in schedule.gaps.rights_of(id) {
+        if schedule.fixed.has(dependent) { continue }
+        dependent_turn = turn_of(turns, dependent)
+        if dependent_turn == turn { continue }
+        circle.dependents.push((dependent_turn, schedule.gaps.at(id, dependent)))
+        earliest = schedule.hearings.at(dependent).date
+        blocked.get_or_insert(dependent_turn, Wait { earliest }).open_links += 1
+      }
     }
   }
 
@@ -103,7 +105,7 @@ fn Circles.new(schedule: Schedule, parties: Parties, hearing: HearingId) -> Circ
   Circles { in_turn }
 }
 
-fn Circles.at(self, turn: Turn) -> edit Circle {
+fn Circles.at(self, turn: Turn) -> read Circle {
   @in_turn.get(turn) else panic("each turn has a circle")
 }
 

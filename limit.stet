@@ -10,7 +10,13 @@ import time { days_between }
 
 // Returns the new dates that follow from a clerk's date that has passed every check but for room.
 pub fn plan_within_limit(adjournment: Adjournment, limit: DailyLimit) -> NewDates {
-  proved require adjournment.has_usable_date()
+  proved require adjournment.has_usable_date() and adjournment.diary.daily_limit == limit
+  claim if adjournment.diary.has_room(adjournment.hearing, adjournment.date) {
+    succeeds or fails :no_court_day(_) or fails :fixed(_, _) or fails :no_day_within_limit(_, _)
+  } else {
+    fails :no_room(given) and given == limit
+  }
+
   claim if succeeds {
     adjournment.allows(result)
       and fits_limit(adjournment.diary.schedule, result, limit)
