@@ -387,4 +387,4 @@ With a limit, each call also looks at the date of every hearing in the Court. Sp
 - tests/model/ compares a Court with a slow model, over generated calendars and series of calls, with a limit and without. Its notifiers fail and panic, and it rebuilds the Court at any step.
 - demo/restart.tests runs the restart example with crashes, disk faults, a power loss, output that fills up and several clerks at once. test/restart.sh runs it as a real process.
 - test/large.stet and test/crowded.stet time the large cascades.
-- slow/importer.sh runs this page's examples in a program that adds the package.
+- slow/importer.sh runs this page's examples in a program that adds the package. Run it after you change proved code, since `stet add` searches for proofs less hard than the gate does, and leaves out the saved ones.
